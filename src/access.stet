@@ -5,7 +5,7 @@ import json { Json }
 import keys
 import sql { Row }
 import server/auth
-import server/http { SignedIn }
+import server/http { SignedIn, Staff }
 import server/row_ids
 import server/tables
 import server/verbs
@@ -19,6 +19,9 @@ pub type Role = researcher | curator | admin
 pub Role is Json
 pub Role is Row
 
+// main gives the library `curator` as the least role of its staff.
+pub type Curator = Staff<Text>
+
 pub check Admin {}
 
 pub Admin is verbs.Caller<Text> {
@@ -30,13 +33,22 @@ pub Admin is verbs.Caller<Text> {
 // The first migration adds this account.
 const admin_id: Str = "1"
 
-// The admin's token is a setting.
+data TokenOwner is Row { id: Int, role: Role }
+
+// The admin's token is a setting. Every other is stored, as its hash.
 pub fn sign_in(request: http.SignInRequest, admin_token: keys.Key) -> auth.SignIn<Text> {
   proof = auth.verify_key("ADMIN_TOKEN", request.bearer(), admin_token) catch e {
     return auth.key_unavailable(e)
   }
 
-  auth.by_proof_lookup(proof, _ => :found(copy admin_id, Int(Role.admin)))
+  if proof is not none {
+    return auth.by_proof_lookup(proof, _ => :found(copy admin_id, Int(Role.admin)))
+  }
+
+  auth.by_hash(request.bearer(), hash => {
+    owner = Accounts.whole().find_by_token<TokenOwner>("token_hash", hash) else return :unknown
+    :found("{owner.id}", Int(owner.role))
+  })
 }
 
 // ## Tables
@@ -57,3 +69,5 @@ pub Accounts is row_ids.Table {
 pub fn managed_accounts(_: Admin) -> sql.Writable<Accounts, sql.Everyone> {
   Accounts.rows().where("role <> {Role.admin}")
 }
+
+pub fn accounts(_: Curator) -> sql.Rows<Accounts> { Accounts.rows().read_only() }

@@ -1,15 +1,22 @@
-// The admin registers researchers and curators.
+// The admin registers researchers and curators, and hands out their tokens.
 import json { Json }
 import sql { Row }
-import server/db { Tx }
+import server/auth
+import server/db { Page, Tx }
 import server/http { Created }
 import server/row
 import server/row_ids { Id }
 import server/verbs { Verbs }
-import ./access { Accounts, Admin, Role }
-import ./fields { Name }
+import ./access { Accounts, Admin, Curator, Role }
+import ./fields { Name, Paging }
 
-pub fn add_routes(edit router: http.Router<Text>) { router.change("POST /accounts", add_account) }
+pub fn add_routes(edit router: http.Router<Text>) {
+  router.change("POST /accounts", add_account)
+  router.read("GET /accounts", list_accounts)
+
+  // A token is never stored, so a retry can't be sent the same one. It gets a new one.
+  router.change("POST /accounts/:id/token", replace_token, key: :ignored)
+}
 
 type GrantedRole = Role where it != :admin, "must be researcher or curator"
 
@@ -21,4 +28,17 @@ fn add_account(admin: Admin, edit tx: Tx, new: NewAccount) -> Created<Account> {
     insert into {access.managed_accounts(admin)} (name, role) values ({new.name}, {new.role})
     returning id, name, role
     """)))
+}
+
+fn list_accounts(curator: Curator, paging: Paging) -> Page<Account> {
+  db.page<Account>(access.accounts(curator), "id", paging.page())
+}
+
+// The account's last token stops working.
+fn replace_token(admin: Admin, edit tx: Tx, id: Int) -> http.Response {
+  token = auth.new_token()
+  tx.must_change(
+    "update {access.managed_accounts(admin)} set token_hash = {token.hash} where id = {id}"
+  )
+  http.json_with_token(201, "token", token)
 }

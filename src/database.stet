@@ -22,5 +22,6 @@ pub Migrations is db.Schema {
         insert into account (name, role) values ('admin', 'admin')
         """,
     ),
+    db.step("add_tokens", "alter table account add column token_hash bytea unique"),
   ]
 }

@@ -20,3 +20,12 @@ pub fn admin() -> TestClient { with_token("admin", admin_token) }
 pub fn register(client: TestClient, name: Str, role: Str) -> Reply {
   client.post("/accounts", json.object().text("name", name).text("role", role).finish())
 }
+
+fn add_person(name: Str, role: Str) -> TestClient {
+  id = register(admin(), name, role).int_at("id")
+  with_token(name, admin().post("/accounts/{id}/token", "").text_at("token"))
+}
+
+pub fn add_researcher(name: Str) -> TestClient { add_person(name, "researcher") }
+
+pub fn add_curator(name: Str) -> TestClient { add_person(name, "curator") }

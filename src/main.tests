@@ -1,7 +1,7 @@
 import server/db { Schema }
 import server/scenarios { anonymous }
 import server/test_db
-import ./desk { admin, register, with_token }
+import ./desk { add_curator, add_researcher, admin, register, with_token }
 
 with scenarios
 with Keys, KeyChecks = desk.server_keys()
@@ -20,5 +20,28 @@ test "the admin registers researchers and curators, and strangers can't" {
     expect register(anonymous(), "Eve", "curator").status() == 401
     expect register(with_token("eve", "a token that nobody issued"), "Eve", "curator").status()
       == 401
+  })
+}
+
+test "a token signs in with its account's role, until the next one replaces it" {
+  with_server(() => {
+    (ann, cy) = (add_researcher("Ann"), add_curator("Cy"))
+    expect ann.get("/accounts").status() == 403
+    expect cy.get("/accounts").text_at("items.1.name") == "Ann"
+
+    expect admin().post("/accounts/3/token", "").status() == 201
+    expect cy.get("/accounts").status() == 401
+  })
+}
+
+test "only the admin makes accounts and tokens, and no stored token is the admin's" {
+  with_server(() => {
+    for client in [add_researcher("Ann"), add_curator("Cy")] {
+      expect register(client, "Eve", "curator").status() == 403
+      expect client.post("/accounts/2/token", "").status() == 403
+    }
+
+    expect admin().post("/accounts/1/token", "").status() == 404
+    expect admin().post("/accounts/99/token", "").status() == 404
   })
 }
