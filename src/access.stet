@@ -6,9 +6,10 @@ import keys
 import sql { Row }
 import server/auth
 import server/http { SignedIn, Staff }
-import server/row_ids
+import server/row_ids { Id }
 import server/tables
 import server/verbs
+import ./measures { Interval }
 
 // ## Callers
 // A handler's first parameter says who may call it.
@@ -71,3 +72,23 @@ pub fn managed_accounts(_: Admin) -> sql.Writable<Accounts, sql.Everyone> {
 }
 
 pub fn accounts(_: Curator) -> sql.Rows<Accounts> { Accounts.rows().read_only() }
+
+pub type Cores {}
+pub data Core is Json, Row { id: Id<Cores>, name: Text, interval: Interval }
+
+Cores is tables.Unowned {
+  name = "core"
+  Public = Core
+  fixed = ["top_mm", "bottom_mm"]
+}
+
+pub Cores is row_ids.Table {
+  Key = Int
+  fn column() -> row_ids.Column { Cores.whole().ids_in("id") }
+}
+
+pub fn cores() -> sql.Rows<Core> { Cores.readable() }
+
+pub fn cores_to_record(curator: Curator) -> sql.Writable<Cores, sql.Everyone> {
+  Cores.whole().for_staff(curator)
+}

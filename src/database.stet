@@ -23,5 +23,16 @@ pub Migrations is db.Schema {
         """,
     ),
     db.step("add_tokens", "alter table account add column token_hash bytea unique"),
+    db.step(
+      "create_core",
+      """
+        create table core (
+          id bigserial primary key,
+          name text not null unique,
+          top_mm bigint not null,
+          bottom_mm bigint not null,
+          constraint core_runs_downward check (0 <= top_mm and top_mm < bottom_mm))
+        """,
+    ),
   ]
 }

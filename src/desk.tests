@@ -29,3 +29,12 @@ fn add_person(name: Str, role: Str) -> TestClient {
 pub fn add_researcher(name: Str) -> TestClient { add_person(name, "researcher") }
 
 pub fn add_curator(name: Str) -> TestClient { add_person(name, "curator") }
+
+fn interval(top_mm: Int, bottom_mm: Int) -> json.Writer {
+  json.object().int("top_mm", top_mm).int("bottom_mm", bottom_mm)
+}
+
+pub fn record_core(client: TestClient, name: Str, top_mm: Int, bottom_mm: Int) -> Reply {
+  body = json.object().text("name", name).object("interval", interval(top_mm, bottom_mm))
+  client.post("/cores", body.finish())
+}

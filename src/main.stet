@@ -2,7 +2,7 @@
 // number of copies can share the database. database.stet has the tables, and access.stet says who
 // may do what. NOTES.md lists the rules that must always hold.
 
-import cores
+import cores as cpu_cores
 import keys
 import settings
 import system
@@ -11,10 +11,12 @@ import server/db { Db, Tx }
 import server/http
 import ./access { Role }
 import ./accounts
+import ./cores
 import ./database
 
 fn add_routes(edit router: http.Router<Text>) {
   accounts.add_routes(edit router)
+  cores.add_routes(edit router)
   router.health("/healthz", () => true)
 }
 
@@ -38,9 +40,9 @@ fn main() {
   var opened = db.open_from_settings(db.all_serializable())
   opened.migrate<database.Migrations>()
 
-  // Up to four cores serve requests. They share what's created above, and the database's
+  // Up to four CPU cores serve requests. They share what's created above, and the database's
   // connections. Each has its own copy of anything that's created inside this call.
-  cores.each(config.core_count(port), _ => {
+  cpu_cores.each(config.core_count(port), _ => {
     with Db = opened {
       http.serve(
         host,

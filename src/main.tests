@@ -1,7 +1,7 @@
 import server/db { Schema }
 import server/scenarios { anonymous }
 import server/test_db
-import ./desk { add_curator, add_researcher, admin, register, with_token }
+import ./desk { add_curator, add_researcher, admin, record_core, register, with_token }
 
 with scenarios
 with Keys, KeyChecks = desk.server_keys()
@@ -43,5 +43,29 @@ test "only the admin makes accounts and tokens, and no stored token is the admin
 
     expect admin().post("/accounts/1/token", "").status() == 404
     expect admin().post("/accounts/99/token", "").status() == 404
+  })
+}
+
+// ## Cores
+
+test "curators record cores, and researchers look them up" {
+  with_server(() => {
+    (ann, cy) = (add_researcher("Ann"), add_curator("Cy"))
+    core = `{"id":1,"name":"KTB-1","interval":{"top_mm":1000,"bottom_mm":9000}}`
+    expect record_core(cy, "KTB-1", 1000, 9000).body == core
+    expect ann.get("/cores/1").body == core and ann.get("/cores").json_at("items") == "[{core}]"
+    expect ann.get("/cores/2").status() == 404 and anonymous().get("/cores").status() == 401
+    expect record_core(ann, "KTB-2", 0, 10).status() == 403
+    expect record_core(cy, "KTB-1", 0, 10).text_at("code") == "name_taken"
+  })
+}
+
+test "a core runs downward, between the surface and 100 km" {
+  with_server(() => {
+    for (top, bottom) in [(5, 5), (6, 5), (-1, 5), (0, 100_000_001)] {
+      expect record_core(admin(), "KTB-1", top, bottom).status() == 400
+    }
+
+    expect record_core(admin(), "KTB-1", 0, 100_000_000).status() == 201
   })
 }

@@ -1,0 +1,35 @@
+// Curators record cores, and anyone who is signed in can look them up.
+import error
+import json { Json }
+import server/db { Page, Tx }
+import server/http { Created, SignedIn }
+import server/verbs { Verbs }
+import ./access { Core, Curator }
+import ./fields { Name, Paging }
+import ./measures { Interval }
+
+pub fn add_routes(edit router: http.Router<Text>) {
+  router.change("POST /cores", add_core)
+  router.read("GET /cores", list_cores)
+  router.query("GET /cores/:id", show_core)
+}
+
+data NewCore is Json { name: Name, interval: Interval }
+
+fn add_core(curator: Curator, edit tx: Tx, new: NewCore) -> Created<Core> {
+  added = tx.execute_one<Core>("""
+    insert into {access.cores_to_record(curator)} (name, top_mm, bottom_mm)
+    values ({new.name}, {new.interval.top_mm}, {new.interval.bottom_mm})
+    on conflict (name) do nothing returning *
+    """)
+  Created(added else fail error.conflict("another core has that name", code: "name_taken"))
+}
+
+fn list_cores(_: SignedIn<Text>, paging: Paging) -> Page<Core> {
+  db.page<Core>(access.cores(), "id", paging.page())
+}
+
+fn show_core(_: SignedIn<Text>, edit tx: Tx, id: Int) -> Core { find(edit tx, id) }
+
+// Fails with 404 if there's no such core.
+pub fn find(edit tx: Tx, id: Int) -> Core { error.found(tx.find<Core>(access.cores(), id)) }

@@ -1,0 +1,10 @@
+// The desk's units. They're exact, so no rounding can hide a cut that's too large.
+import json { Json }
+import sql { Row }
+
+// Whole millimetres down the borehole. 100 km is far deeper than any has been drilled.
+pub type Depth = Int where 0 <= it <= 100_000_000
+
+// The depths from the top to just before the bottom. So intervals that only touch share no depth.
+pub data Interval is Json, Row { top_mm: Depth, bottom_mm: Depth }
+  where top_mm < bottom_mm, "top_mm must be less than bottom_mm"
