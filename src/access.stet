@@ -1,11 +1,12 @@
 // Who is calling, and which rows they may reach. A statement takes each table from one of these
 // functions, so a handler can't forget whose rows it's dealing with.
 
+import error
 import json { Json }
 import keys
 import sql { Row }
 import server/auth
-import server/http { SignedIn, Staff }
+import server/http { MaybeStaff, SignedIn, Staff }
 import server/row_ids { Id }
 import server/tables
 import server/verbs
@@ -19,6 +20,17 @@ import ./measures { Interval }
 pub type Role = researcher | curator | admin
 pub Role is Json
 pub Role is Row
+
+// Curators aren't let in, so nobody can decide a request of their own.
+pub check Researcher { owner: auth.Owner }
+
+pub Researcher is verbs.Caller<Text> {
+  checks = ["researcher"]
+  fn admit(take by: SignedIn<Text>, _given: (), edit _tx: verbs.NoDatabase) -> Researcher {
+    if by.role != Int(Role.researcher) { fail error.forbidden("only researchers request samples") }
+    Researcher { owner: by.owner() }
+  }
+}
 
 // main gives the library `curator` as the least role of its staff.
 pub type Curator = Staff<Text>
@@ -91,4 +103,27 @@ pub fn cores() -> sql.Rows<Core> { Cores.readable() }
 
 pub fn cores_to_record(curator: Curator) -> sql.Writable<Cores, sql.Everyone> {
   Cores.whole().for_staff(curator)
+}
+
+pub type Requests {}
+
+Requests is tables.OfMember {
+  name = "sample_request"
+  member_column = "researcher_id"
+  fixed = ["researcher_id", "core_id", "top_mm", "bottom_mm", "fraction"]
+}
+
+pub Requests is row_ids.Table {
+  Key = Int
+  fn column() -> row_ids.Column { Requests.whole().ids_in("id") }
+}
+
+pub fn own_requests(researcher: Researcher) -> sql.Writable<Requests> {
+  Requests.writable(researcher.owner)
+}
+
+// Curators see everyone's requests, and a researcher only their own.
+pub fn visible_requests(user: MaybeStaff<Text>) -> sql.Rows<Requests> {
+  if user.staff is some(curator) { return Requests.whole().for_staff(curator).read_only() }
+  Requests.readable(user.caller.owner())
 }

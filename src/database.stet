@@ -34,5 +34,26 @@ pub Migrations is db.Schema {
           constraint core_runs_downward check (0 <= top_mm and top_mm < bottom_mm))
         """,
     ),
+    db.step(
+      "create_sample_request",
+      """
+        create table sample_request (
+          id bigserial primary key,
+          researcher_id bigint not null references account,
+          core_id bigint not null references core,
+          top_mm bigint not null,
+          bottom_mm bigint not null,
+          fraction numeric(5, 4) not null check (0 < fraction and fraction <= 0.5),
+          purpose text not null,
+          requested_at timestamptz not null default now(),
+          status text not null default 'pending'
+            check (status in ('pending', 'approved', 'declined')),
+          constraint request_runs_downward check (0 <= top_mm and top_mm < bottom_mm));
+        create index request_by_researcher on sample_request (researcher_id, id);
+        create index request_by_core on sample_request (core_id, id);
+        create index request_by_status on sample_request (status, id);
+        create index pending_by_researcher on sample_request (researcher_id) where status = 'pending'
+        """,
+    ),
   ]
 }

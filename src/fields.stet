@@ -8,3 +8,6 @@ pub type Name = Text
 
 // A list's `after` and `limit`, from the query string.
 pub type Paging = owned.Wanted<100>
+
+// Someone's own words, such as what a sample is for.
+pub type Remark = Text where it.char_count() <= 2_000, "must have at most 2,000 characters"

@@ -8,3 +8,10 @@ pub type Depth = Int where 0 <= it <= 100_000_000
 // The depths from the top to just before the bottom. So intervals that only touch share no depth.
 pub data Interval is Json, Row { top_mm: Depth, bottom_mm: Depth }
   where top_mm < bottom_mm, "top_mm must be less than bottom_mm"
+
+// A part of the cross section, to four places. No sample can be more than half.
+pub type Fraction = Decimal(4) where 0 < it <= 0.5
+
+pub fn Interval.contains(self, other: Interval) -> Bool {
+  @top_mm <= other.top_mm and other.bottom_mm <= @bottom_mm
+}

@@ -1,0 +1,81 @@
+// Researchers ask for samples, and follow their own requests. Curators see everyone's.
+import error
+import json { Json }
+import sql { Row }
+import server/db { Page, Tx }
+import server/http { Created, MaybeStaff }
+import server/row
+import server/row_ids { Id }
+import server/verbs { Verbs }
+import ./access { Requests, Researcher }
+import ./cores
+import ./fields { Paging, Remark }
+import ./measures { Fraction, Interval }
+
+pub fn add_routes(edit router: http.Router<Text>) {
+  router.change("POST /requests", add_request)
+  router.read("GET /requests", list_requests)
+  router.query("GET /requests/:id", show_request)
+}
+
+pub type Status = pending | approved | declined
+pub Status is Json
+pub Status is Row
+
+pub data Request is Json, Row {
+  id: Id<Requests>,
+  researcher_id: Int,
+  core_id: Int,
+  interval: Interval,
+  fraction: Fraction,
+  purpose: Text,
+  requested_at: Moment,
+  status: Status,
+}
+
+// This keeps one researcher from filling the database before any curator has had a say.
+const max_pending = 10_000
+
+data NewRequest is Json {
+  core_id: Int,
+  interval: Interval,
+  fraction: Fraction,
+  purpose: Remark = "",
+}
+
+// The core's cuts aren't consulted, since the answer would tell of other researchers' requests.
+fn add_request(researcher: Researcher, edit tx: Tx, new: NewRequest) -> Created<Request> {
+  core = cores.find(edit tx, new.core_id)
+  if not core.interval.contains(new.interval) {
+    fail error.bad_request(
+      "the core only runs from {core.interval.top_mm} to {core.interval.bottom_mm} mm",
+      code: "outside_core",
+    )
+  }
+
+  own = access.own_requests(researcher)
+  pending = row.required(tx.one<Int>("select count(*) from {own} where status = 'pending'"))
+  if pending >= max_pending {
+    fail error.conflict("you already have {max_pending} requests pending", code: "too_many_pending")
+  }
+
+  Created(row.required(tx.execute_one<Request>("""
+    insert into {own} (core_id, top_mm, bottom_mm, fraction, purpose)
+    values ({core.id}, {new.interval.top_mm}, {new.interval.bottom_mm}, {new.fraction}, {new.purpose})
+    returning *
+    """)))
+}
+
+data Filter is http.Query { core_id: Int? = none, status: Status? = none }
+
+fn list_requests(user: MaybeStaff<Text>, filter: Filter, paging: Paging) -> Page<Request> {
+  var rows = access.visible_requests(user)
+  if filter.core_id is some(core_id) { rows = rows.where("core_id = {core_id}") }
+  if filter.status is some(status) { rows = rows.where("status = {status}") }
+  db.page<Request>(rows, "id", paging.page())
+}
+
+// Another researcher's request gets 404, as if it didn't exist.
+fn show_request(user: MaybeStaff<Text>, edit tx: Tx, id: Int) -> Request {
+  error.found(tx.find<Request>(access.visible_requests(user), id))
+}
