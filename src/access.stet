@@ -35,6 +35,10 @@ pub Researcher is verbs.Caller<Text> {
 // main gives the library `curator` as the least role of its staff.
 pub type Curator = Staff<Text>
 
+pub fn account_id(curator: Curator) -> Int {
+  curator.id.to_int() else panic("sign_in names each caller by their account's id")
+}
+
 pub check Admin {}
 
 pub Admin is verbs.Caller<Text> {
@@ -126,4 +130,8 @@ pub fn own_requests(researcher: Researcher) -> sql.Writable<Requests> {
 pub fn visible_requests(user: MaybeStaff<Text>) -> sql.Rows<Requests> {
   if user.staff is some(curator) { return Requests.whole().for_staff(curator).read_only() }
   Requests.readable(user.caller.owner())
+}
+
+pub fn requests_to_decide(curator: Curator) -> sql.Writable<Requests, sql.Everyone> {
+  Requests.whole().for_staff(curator)
 }

@@ -1,5 +1,6 @@
 // The tables, and the rules that the database itself keeps.
 import server/db
+import server/db_rules
 import server/idempotency_sql
 
 pub type Migrations {}
@@ -53,6 +54,27 @@ pub Migrations is db.Schema {
         create index request_by_core on sample_request (core_id, id);
         create index request_by_status on sample_request (status, id);
         create index pending_by_researcher on sample_request (researcher_id) where status = 'pending'
+        """,
+    ),
+    db.step(
+      "add_decisions",
+      """
+        alter table sample_request
+          add column decided_by bigint references account,
+          add column decided_at timestamptz,
+          add constraint decision_is_signed check (
+            (status = 'pending') = (decided_by is null)
+            and (status = 'pending') = (decided_at is null))
+        """,
+    ),
+    db_rules.on_insert("request_starts_pending", "sample_request", "new.status = 'pending'"),
+    db_rules.on_update("decision_is_final", "sample_request", "old.status = 'pending'"),
+    db_rules.on_update(
+      "curator_decides",
+      "sample_request",
+      """
+        new.status = 'pending' or exists (
+          select 1 from account where id = new.decided_by and role in ('curator', 'admin'))
         """,
     ),
   ]

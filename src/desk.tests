@@ -50,3 +50,5 @@ pub fn ask(client: TestClient, core_id: Int, top_mm: Int, bottom_mm: Int, fracti
     .text("purpose", "thin sections for {client.name}")
   client.post("/requests", body.finish())
 }
+
+pub fn decline(client: TestClient, id: Int) -> Reply { client.post("/requests/{id}/decline", "") }

@@ -13,12 +13,14 @@ import ./access { Role }
 import ./accounts
 import ./cores
 import ./database
+import ./decisions
 import ./requests
 
 fn add_routes(edit router: http.Router<Text>) {
   accounts.add_routes(edit router)
   cores.add_routes(edit router)
   requests.add_routes(edit router)
+  decisions.add_routes(edit router)
   router.health("/healthz", () => true)
 }
 

@@ -3,7 +3,7 @@ import server/db { Schema }
 import server/scenarios { anonymous }
 import server/test_db
 import ./desk {
-  add_core, add_curator, add_researcher, admin, ask, record_core, register, with_token,
+  add_core, add_curator, add_researcher, admin, ask, decline, record_core, register, with_token,
 }
 
 with scenarios
@@ -137,5 +137,52 @@ test "a researcher can have 10,000 requests pending, and no more" {
     expect ask(ann, 1, 0, 10, "0.1").status() == 201
     expect ask(ann, 1, 0, 10, "0.1").text_at("code") == "too_many_pending"
     expect ask(add_researcher("Bo"), 1, 0, 10, "0.1").status() == 201
+  })
+}
+
+// ## Decisions
+
+test "a curator declines a request once, and its researcher sees that" {
+  with_server(() => {
+    (ann, cy) = (add_researcher("Ann"), add_curator("Cy"))
+    id = ask(ann, add_core(), 0, 10, "0.1").int_at("id")
+    expect decline(ann, id).status() == 403 and decline(anonymous(), id).status() == 401
+    expect decline(cy, id + 1).status() == 404
+
+    declined = decline(cy, id)
+    expect declined.text_at("status") == "declined" and declined.int_at("decided_by") == 3
+    expect decline(admin(), id).text_at("code") == "already_decided"
+    expect ann.get("/requests/{id}").body == declined.body
+  })
+}
+
+// ## The database's own rules
+// No route can break these, so the tests go around the routes.
+
+// Returns the name of the rule or constraint that refuses `statement`, or none if it's saved.
+fn refusing_rule(statement: sql.Statement) -> Text? {
+  with db.Pool = db.new_pool(), db.Db = test_db.of_scene() {
+    _ = db.execute(statement) catch e {
+      return if e.cause is :constraint(name) { copy name } else { "{e.log_tag()}" }
+    }
+  }
+
+  none
+}
+
+test "the database keeps a decision final, and takes none from a researcher" {
+  with_server(() => {
+    (ann, core) = (add_researcher("Ann"), add_core())
+    expect decline(admin(), ask(ann, core, 0, 10, "0.1").int_at("id")).status() == 200
+    _ = ask(ann, core, 0, 10, "0.1")
+
+    expect refusing_rule("update sample_request set status = 'approved' where id = 1")
+      == "decision_is_final"
+    expect refusing_rule("""
+      update sample_request set status = 'declined', decided_by = 2, decided_at = now() where id = 2
+      """)
+      == "curator_decides"
+    expect refusing_rule("update sample_request set status = 'declined' where id = 2")
+      == "decision_is_signed"
   })
 }

@@ -31,6 +31,8 @@ pub data Request is Json, Row {
   purpose: Text,
   requested_at: Moment,
   status: Status,
+  decided_by: Int?,
+  decided_at: Moment?,
 }
 
 // This keeps one researcher from filling the database before any curator has had a say.
