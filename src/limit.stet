@@ -1,0 +1,144 @@
+// The sampling limit: at every depth, a core's cuts may take at most half of its cross section.
+// These functions only compute. The cuts that they're given are one core's, in any order.
+import sql { Row }
+import ./measures { Depth, Fraction, Interval }
+
+pub data Cut is Row { researcher_id: Int, interval: Interval, fraction: Fraction }
+
+// ## What the claims mean
+// Amounts are in a Fraction's units, of which the whole cross section has 10,000.
+
+spec fn has_depth(interval: Interval, depth: Int) -> Bool {
+  interval.top_mm <= depth < interval.bottom_mm
+}
+
+spec fn taken(cuts: [Cut], depth: Int) -> Int {
+  cuts.sum(cut => if has_depth(cut.interval, depth) { cut.fraction.units } else { 0 })
+}
+
+spec fn archived(cuts: [Cut], depth: Int) -> Int { 10_000 - taken(cuts, depth) }
+
+spec fn names(stretches: [Interval], depth: Int) -> Bool {
+  any stretch in stretches { has_depth(stretch, depth) }
+}
+
+// They're in order of depth, and no two touch, so each is as long as it can be.
+spec fn are_apart(stretches: [Interval]) -> Bool {
+  every i in 1..stretches.size { stretches[i - 1].bottom_mm < stretches[i].top_mm }
+}
+
+// ## The rules
+
+const half = 5_000
+
+// Returns the stretches where making the cut `wanted` too would take more than half.
+pub fn over_limit(cuts: [Cut], wanted: Cut) -> List<Interval> {
+  claim every depth: Int {
+    names(result, depth) == (taken(cuts + [wanted], depth) > 5_000)
+  }
+
+  claim are_apart(result)
+
+  // If nothing is named, what stays in the archive is at least as much as has left it.
+  claim if result.is_empty() {
+    every depth: Int {
+      archived(cuts + [wanted], depth) >= taken(cuts + [wanted], depth)
+    }
+  }
+
+  var all = copy cuts
+  all.push(wanted)
+  stretches_taking(all, half + 1)
+}
+
+// ## The sweep
+// The amount taken only changes at a cut's top or bottom, so it's enough to go down those in order.
+
+type Change = Int where -half <= it <= half
+data Edge { depth: Depth, change: Change }
+
+spec fn level(edges: [Edge], depth: Int) -> Int {
+  edges.sum(edge => if edge.depth <= depth { edge.change } else { 0 })
+}
+
+fn sorted_edges(cuts: [Cut]) -> List<Edge> {
+  claim every depth: Int { level(result, depth) == taken(cuts, depth) }
+  claim result.sum(edge => edge.change) == 0
+  claim result.sorted((a, b) => a.depth < b.depth)
+
+  var edges = List<Edge>()
+  for done, cut in cuts {
+    invariant every depth: Int { level(edges, depth) == taken(cuts[..done], depth) }
+    invariant edges.sum(edge => edge.change) == 0
+
+    edges.push(Edge { depth: cut.interval.top_mm, change: cut.fraction.units })
+    edges.push(Edge { depth: cut.interval.bottom_mm, change: -cut.fraction.units })
+  }
+
+  edges.sort_by_int(edge => edge.depth)
+  edges
+}
+
+// Returns the stretches where `cuts` take `least` or more between them.
+fn stretches_taking(cuts: [Cut], least: Int) -> List<Interval> {
+  require least > 0
+  claim every depth: Int { names(result, depth) == (taken(cuts, depth) >= least) }
+  claim are_apart(result)
+
+  edges = sorted_edges(cuts)
+  var stretches = List<Interval>(), reached: Depth = 0, total = 0
+  for done, edge in edges {
+    invariant reached == if done == 0 { 0 } else { edges[done - 1].depth }
+    invariant total == edges[..done].sum(each => each.change)
+    invariant are_apart(stretches) and every stretch in stretches { stretch.bottom_mm <= reached }
+    invariant every depth: Int {
+      names(stretches, depth) == (depth < reached and level(edges, depth) >= least)
+    }
+
+    prove every depth in reached..edge.depth { level(edges, depth) == total } by {
+      level_between(edges, done, depth)
+    }
+
+    if reached < edge.depth and total >= least {
+      add_below(edit stretches, Interval { top_mm: reached, bottom_mm: edge.depth })
+    }
+
+    reached = edge.depth
+    total += edge.change
+  }
+
+  prove every depth: Int {
+    if depth >= reached { level(edges, depth) == 0 }
+  } by {
+    if depth >= reached { level_between(edges, edges.size, depth) }
+  }
+
+  stretches
+}
+
+// Between two edges, the level is the sum of the changes above.
+proof fn level_between(edges: [Edge], above: Int, depth: Int) {
+  require 0 <= above <= edges.size
+  require every i in 0..edges.size { (edges[i].depth <= depth) == (i < above) }
+  claim level(edges, depth) == edges[..above].sum(edge => edge.change)
+
+  if edges.size > 0 {
+    level_between(edges[..edges.size - 1], min(above, edges.size - 1), depth)
+  }
+}
+
+// Adds `next` at the end, joining it to the last stretch if they touch.
+fn add_below(edit stretches: List<Interval>, next: Interval) {
+  proved require are_apart(stretches)
+    and every stretch in stretches { stretch.bottom_mm <= next.top_mm }
+  claim are_apart(stretches) and every stretch in stretches { stretch.bottom_mm <= next.bottom_mm }
+  claim every depth: Int {
+    names(stretches, depth) == (names(old stretches, depth) or has_depth(next, depth))
+  }
+
+  if edit stretches.last() is some(last) and last.bottom_mm == next.top_mm {
+    last.bottom_mm = next.bottom_mm
+  } else {
+    stretches.push(next)
+  }
+}
