@@ -135,3 +135,14 @@ pub fn visible_requests(user: MaybeStaff<Text>) -> sql.Rows<Requests> {
 pub fn requests_to_decide(curator: Curator) -> sql.Writable<Requests, sql.Everyone> {
   Requests.whole().for_staff(curator)
 }
+
+pub type Cuts {}
+
+Cuts is tables.OfMember {
+  name = "cut"
+  member_column = "researcher_id"
+}
+
+pub fn cuts(curator: Curator) -> sql.Writable<Cuts, sql.Everyone> {
+  Cuts.whole().for_staff(curator)
+}

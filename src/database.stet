@@ -77,5 +77,25 @@ pub Migrations is db.Schema {
           select 1 from account where id = new.decided_by and role in ('curator', 'admin'))
         """,
     ),
+    // A cut repeats its request's columns, so that the limit can be checked from this table alone.
+    // The foreign key keeps them the same.
+    db.step(
+      "create_cut",
+      """
+        alter table sample_request add constraint request_as_asked
+          unique (researcher_id, id, core_id, top_mm, bottom_mm, fraction);
+        create table cut (
+          request_id bigint primary key,
+          researcher_id bigint not null,
+          core_id bigint not null,
+          top_mm bigint not null,
+          bottom_mm bigint not null,
+          fraction numeric(5, 4) not null,
+          constraint cut_is_as_asked
+            foreign key (researcher_id, request_id, core_id, top_mm, bottom_mm, fraction)
+            references sample_request (researcher_id, id, core_id, top_mm, bottom_mm, fraction));
+        create index cut_by_depth on cut (core_id, top_mm, request_id)
+        """,
+    ),
   ]
 }

@@ -5,10 +5,32 @@ import server/http
 import server/row
 import server/verbs { Verbs }
 import ./access { Curator }
+import ./cuts
+import ./limit { Cut }
+import ./refusals
 import ./requests { Request, Status }
 
 pub fn add_routes(edit router: http.Router<Text>) {
+  router.change("POST /requests/:id/approve", approve)
   router.change("POST /requests/:id/decline", decline)
+}
+
+// The transaction is serializable, so if another curator approves a cut that this one should have
+// seen, one of the two runs again. A refused request stays pending.
+fn approve(curator: Curator, edit tx: Tx, id: Int) -> Request {
+  request = find_pending(curator, edit tx, id)
+  nearby = cuts.overlapping(curator, edit tx, request.core_id, request.interval)
+  wanted = Cut {
+    researcher_id: request.researcher_id,
+    interval: request.interval,
+    fraction: request.fraction,
+  }
+
+  stretches = limit.over_limit(nearby, wanted)
+  if not stretches.is_empty() { fail refusals.over_limit(stretches) }
+
+  cuts.record(curator, edit tx, request)
+  decide(curator, edit tx, request, :approved)
 }
 
 fn decline(curator: Curator, edit tx: Tx, id: Int) -> Request {

@@ -52,3 +52,16 @@ pub fn ask(client: TestClient, core_id: Int, top_mm: Int, bottom_mm: Int, fracti
 }
 
 pub fn decline(client: TestClient, id: Int) -> Reply { client.post("/requests/{id}/decline", "") }
+
+pub fn approve(client: TestClient, id: Int) -> Reply { client.post("/requests/{id}/approve", "") }
+
+// Asks for a sample, and returns the reply to the admin's approval of it.
+pub fn sample(
+  client: TestClient,
+  core_id: Int,
+  top_mm: Int,
+  bottom_mm: Int,
+  fraction: Str,
+) -> Reply {
+  approve(admin(), ask(client, core_id, top_mm, bottom_mm, fraction).int_at("id"))
+}

@@ -14,6 +14,7 @@ import ./accounts
 import ./cores
 import ./database
 import ./decisions
+import ./refusals
 import ./requests
 
 fn add_routes(edit router: http.Router<Text>) {
@@ -53,7 +54,7 @@ fn main() {
         port,
         http_config,
         request => access.sign_in(request, admin_token),
-        http.json_errors,
+        refusals.reply,
         add_routes,
       )
     }

@@ -3,7 +3,8 @@ import server/db { Schema }
 import server/scenarios { anonymous }
 import server/test_db
 import ./desk {
-  add_core, add_curator, add_researcher, admin, ask, decline, record_core, register, with_token,
+  add_core, add_curator, add_researcher, admin, approve, ask, decline, record_core, register,
+  sample, with_token,
 }
 
 with scenarios
@@ -153,6 +154,63 @@ test "a curator declines a request once, and its researcher sees that" {
     expect declined.text_at("status") == "declined" and declined.int_at("decided_by") == 3
     expect decline(admin(), id).text_at("code") == "already_decided"
     expect ann.get("/requests/{id}").body == declined.body
+  })
+}
+
+test "a curator approves a request once, and a researcher never can" {
+  with_server(() => {
+    (ann, bo, cy) = (add_researcher("Ann"), add_researcher("Bo"), add_curator("Cy"))
+    id = ask(ann, add_core(), 100, 200, "0.25").int_at("id")
+    expect approve(ann, id).status() == 403 and approve(bo, id).status() == 403
+    expect approve(anonymous(), id).status() == 401 and approve(cy, id + 1).status() == 404
+    expect test_db.rows("select * from cut").is_empty()
+
+    approved = approve(cy, id)
+    expect approved.text_at("status") == "approved" and approved.int_at("decided_by") == 4
+    expect approve(cy, id).text_at("code") == "already_decided"
+    expect decline(cy, id).text_at("code") == "already_decided"
+    expect ann.get("/requests/{id}").body == approved.body
+    expect test_db.rows("select cut::text from cut") == [["(1,2,1,100,200,0.2500)"]]
+  })
+}
+
+test "a refusal names the depths that would go over, and changes nothing" {
+  with_server(() => {
+    (ann, core) = (add_researcher("Ann"), add_core())
+    for (top, bottom, fraction) in [(0, 300, "0.25"), (200, 500, "0.125"), (700, 900, "0.5")] {
+      expect sample(ann, core, top, bottom, fraction).status() == 200
+    }
+
+    id = ask(ann, core, 100, 800, "0.25").int_at("id")
+    refused = approve(admin(), id)
+    expect refused.status() == 409 and refused.text_at("code") == "over_limit"
+    expect refused.json_at("stretches")
+      == `[{"top_mm":200,"bottom_mm":300},{"top_mm":700,"bottom_mm":800}]`
+    expect refused.text_at("error")
+      == "less than half would stay archived in the stretch from 200 to 300 mm, and in 1 more below that"
+
+    expect ann.get("/requests/{id}").text_at("status") == "pending"
+    expect test_db.rows("select * from cut").size == 3
+    expect decline(admin(), id).status() == 200
+  })
+}
+
+test "only approved cuts of the same core that share a depth count against a request" {
+  with_server(() => {
+    (ann, core) = (add_researcher("Ann"), add_core())
+    _ = ask(ann, core, 100, 200, "0.5")
+    declined = ask(ann, core, 100, 200, "0.5").int_at("id")
+    expect decline(admin(), declined).status() == 200
+    expect approve(admin(), declined).text_at("code") == "already_decided"
+    expect sample(ann, add_core("KTB-2"), 100, 200, "0.5").status() == 200
+
+    expect sample(ann, core, 100, 200, "0.5").status() == 200
+    expect sample(ann, core, 0, 101, "0.0001").json_at("stretches")
+      == `[{"top_mm":100,"bottom_mm":101}]`
+    expect sample(ann, core, 199, 300, "0.0001").json_at("stretches")
+      == `[{"top_mm":199,"bottom_mm":200}]`
+    expect sample(ann, core, 0, 100, "0.5").status() == 200
+    expect sample(ann, core, 200, 300, "0.5").status() == 200
   })
 }
 

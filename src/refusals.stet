@@ -1,0 +1,39 @@
+// The error for an approval that would go over the limit, and the reply that every error gets.
+import error
+import json { Json }
+import server/http
+import ./measures { Interval }
+
+const attachment_name: Str = "stretches"
+
+// The message names the first stretch, and the reply lists them all.
+pub fn over_limit(stretches: [Interval]) -> error.Error {
+  require not stretches.is_empty()
+
+  first = stretches[0]
+  others: error.Sentence = if stretches.size == 1 {
+    ""
+  } else {
+    ", and in {stretches.size - 1} more below that"
+  }
+
+  refusal = error.conflict(
+    "less than half would stay archived in the stretch from {first.top_mm} to {first.bottom_mm} mm{others}",
+    code: "over_limit",
+  )
+  error.with_attachment(refusal, attachment_name, json.encode(copy stretches).into_bytes())
+}
+
+data OverLimit is Json { error: Text, code: Text, stretches: List<Interval> }
+
+pub fn reply(request: http.Request, e: error.Error) -> http.Response {
+  [(name, encoded)] = e.attachments() else return http.json_errors(request, e)
+  if name != attachment_name { return http.json_errors(request, e) }
+
+  stretches = json.decode<List<Interval>>(encoded) catch _ { panic("over_limit encoded these") }
+  http.json(e.status, json.encode(OverLimit {
+    error: e.public_message(),
+    code: "over_limit",
+    stretches,
+  }))
+}
