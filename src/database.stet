@@ -97,5 +97,27 @@ pub Migrations is db.Schema {
         create index cut_by_depth on cut (core_id, top_mm, request_id)
         """,
     ),
+    // A second check of the limit, which doesn't depend on limit.stet or on the isolation level. It
+    // keeps a running total down the tops and bottoms of the cuts that overlap the new one.
+    db_rules.on_insert(
+      "half_stays_archived",
+      "cut",
+      """
+        0.5 >= all (
+          select sum(edge.change) over (order by edge.depth)
+          from cut
+          cross join lateral (values (cut.top_mm, cut.fraction), (cut.bottom_mm, -cut.fraction))
+            as edge (depth, change)
+          where cut.core_id = new.core_id
+            and cut.top_mm < new.bottom_mm and cut.bottom_mm > new.top_mm)
+        """,
+    ),
+    db_rules.on_update("cut_never_changes", "cut", "false"),
+    db_rules.on_delete("cut_is_never_lost", "cut", "false"),
+    db_rules.always(
+      "approved_request_has_cut",
+      "sample_request",
+      "(status = 'approved') = exists (select 1 from cut where request_id = sample_request.id)",
+    ),
   ]
 }

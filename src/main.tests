@@ -221,7 +221,10 @@ test "only approved cuts of the same core that share a depth count against a req
 fn refusing_rule(statement: sql.Statement) -> Text? {
   with db.Pool = db.new_pool(), db.Db = test_db.of_scene() {
     _ = db.execute(statement) catch e {
-      return if e.cause is :constraint(name) { copy name } else { "{e.log_tag()}" }
+      return match e.cause {
+        :constraint(name) | :foreign_key(name) => copy name
+        else => "{e.log_tag()}"
+      }
     }
   }
 
@@ -242,5 +245,53 @@ test "the database keeps a decision final, and takes none from a researcher" {
       == "curator_decides"
     expect refusing_rule("update sample_request set status = 'declined' where id = 2")
       == "decision_is_signed"
+  })
+}
+
+// Approves a request with no check at all.
+fn force_approval(id: Int) -> sql.Statement {
+  """
+    with approved as (
+      update sample_request set status = 'approved', decided_by = 1, decided_at = now()
+      where id = {id} returning *)
+    insert into cut select id, researcher_id, core_id, top_mm, bottom_mm, fraction from approved
+    """
+}
+
+test "the database keeps half archived by itself" {
+  with_server(() => {
+    (ann, core) = (add_researcher("Ann"), add_core())
+    for (top, bottom, fraction) in [
+      (0, 5, "0.25"),
+      (5, 10, "0.25"),
+      (0, 10, "0.25"),
+      (10, 20, "0.5"),
+    ] {
+      id = ask(ann, core, top, bottom, fraction).int_at("id")
+      expect refusing_rule(force_approval(id)) is none
+    }
+
+    for (top, bottom) in [(0, 1), (4, 6), (19, 30)] {
+      id = ask(ann, core, top, bottom, "0.0001").int_at("id")
+      expect refusing_rule(force_approval(id)) == "half_stays_archived"
+    }
+  })
+}
+
+test "the database keeps one unchanging cut for each approved request, and no other" {
+  with_server(() => {
+    (ann, core) = (add_researcher("Ann"), add_core())
+    expect sample(ann, core, 0, 10, "0.1").status() == 200
+    _ = ask(ann, core, 0, 10, "0.1")
+
+    expect refusing_rule("delete from cut") == "cut_is_never_lost"
+    expect refusing_rule("update cut set request_id = 2") == "cut_never_changes"
+    expect refusing_rule("insert into cut values (2, 2, 1, 0, 10, 0.2)") == "cut_is_as_asked"
+    expect refusing_rule("insert into cut values (2, 2, 1, 0, 10, 0.1)")
+      == "approved_request_has_cut"
+    expect refusing_rule("""
+      update sample_request set status = 'approved', decided_by = 1, decided_at = now() where id = 2
+      """)
+      == "approved_request_has_cut"
   })
 }
