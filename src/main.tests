@@ -1,6 +1,7 @@
 import sql
+import tasks
 import server/db { Schema }
-import server/scenarios { anonymous }
+import server/scenarios { Reply, anonymous }
 import server/test_db
 import ./desk {
   add_core, add_curator, add_researcher, admin, approve, ask, decline, record_core, register,
@@ -211,6 +212,57 @@ test "only approved cuts of the same core that share a depth count against a req
       == `[{"top_mm":199,"bottom_mm":200}]`
     expect sample(ann, core, 0, 100, "0.5").status() == 200
     expect sample(ann, core, 200, 300, "0.5").status() == 200
+  })
+}
+
+// ## Curators who act at once
+
+fn count(replies: [Reply], status: Int) -> Int { replies.count(reply => reply.status() == status) }
+
+test "of six approvals at once, only the two that fit get through" {
+  with_server(() => {
+    (ann, core) = (add_researcher("Ann"), add_core())
+    curators = [add_curator("Cy"), add_curator("Di")]
+    ids = List.filled_by(6, i => ask(ann, core, i, 100 + i, "0.25").int_at("id"))
+
+    replies = tasks.map_index(6, i => approve(curators[i % 2], ids[i]))
+    expect count(replies, 200) == 2 and count(replies, 409) == 4
+    expect test_db.rows("select * from cut").size == 2
+  })
+}
+
+test "a request that three curators decide at once is decided once" {
+  with_server(() => {
+    id = ask(add_researcher("Ann"), add_core(), 0, 10, "0.1").int_at("id")
+    curators = [add_curator("Cy"), add_curator("Di"), add_curator("Ed")]
+
+    replies = tasks.map_index(3, i => if i == 1 {
+      decline(curators[i], id)
+    } else {
+      approve(curators[i], id)
+    })
+
+    expect count(replies, 200) == 1 and count(replies, 409) == 2
+    expect test_db.rows("select * from cut").size == if replies[1].status() == 200 { 0 } else { 1 }
+  })
+}
+
+// This runs many times, with other crashes, lost messages and orders of events.
+test "whatever fails, one of two rival approvals is saved, and its curator's retry says so" {
+  set_time_limit(5m)
+  with_server(() => {
+    (ann, core) = (add_researcher("Ann"), add_core())
+    curators = ["Cy", "Di"].map(name => add_curator(name).with_header("idempotency-key", "k"))
+    ids = [ask(ann, core, 0, 60, "0.3").int_at("id"), ask(ann, core, 40, 100, "0.3").int_at("id")]
+
+    replies = simulate(() => tasks.map_index(2, i => approve(curators[i], ids[i])))
+    retries = tasks.map_index(2, i => approve(curators[i], ids[i]))
+    expect count(retries, 200) == 1
+
+    (winner, loser) = if retries[0].status() == 200 { (0, 1) } else { (1, 0) }
+    expect replies[loser].end is not :status(200)
+    expect retries[loser].json_at("stretches") == `[{"top_mm":40,"bottom_mm":60}]`
+    expect test_db.rows("select request_id from cut") == [["{ids[winner]}"]]
   })
 }
 
