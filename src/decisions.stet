@@ -18,6 +18,13 @@ pub fn add_routes(edit router: http.Router<Text>) {
 // The transaction is serializable, so if another curator approves a cut that this one should have
 // seen, one of the two runs again. A refused request stays pending.
 fn approve(curator: Curator, edit tx: Tx, id: Int) -> Request {
+  // Only a pending request is cut, and only if it fits with the cuts that were found around it.
+  claim before cuts.record(_, _, recorded) {
+    recorded.status == :pending and any cuts.overlapping(_, _, core_id, interval) returned found {
+      core_id == recorded.core_id and interval == recorded.interval and fits(found, recorded)
+    }
+  }
+
   request = find_pending(curator, edit tx, id)
   nearby = cuts.overlapping(curator, edit tx, request.core_id, request.interval)
   wanted = Cut {
@@ -31,6 +38,13 @@ fn approve(curator: Curator, edit tx: Tx, id: Int) -> Request {
 
   cuts.record(curator, edit tx, request)
   decide(curator, edit tx, request, :approved)
+}
+
+// At each depth that's asked for, the request and the cuts leave at least half of 10,000 units.
+spec fn fits(made: [Cut], request: Request) -> Bool {
+  every depth in request.interval.top_mm..request.interval.bottom_mm {
+    limit.archived(made, depth) - request.fraction.units >= 5_000
+  }
 }
 
 fn decline(curator: Curator, edit tx: Tx, id: Int) -> Request {

@@ -16,7 +16,7 @@ spec fn taken(cuts: [Cut], depth: Int) -> Int {
   cuts.sum(cut => if has_depth(cut.interval, depth) { cut.fraction.units } else { 0 })
 }
 
-spec fn archived(cuts: [Cut], depth: Int) -> Int { 10_000 - taken(cuts, depth) }
+pub spec fn archived(cuts: [Cut], depth: Int) -> Int { 10_000 - taken(cuts, depth) }
 
 spec fn names(stretches: [Interval], depth: Int) -> Bool {
   any stretch in stretches { has_depth(stretch, depth) }

@@ -12,10 +12,14 @@ import server/http
 import ./access { Role }
 import ./accounts
 import ./cores
+import ./cuts
 import ./database
 import ./decisions
 import ./refusals
 import ./requests
+
+// A cut is only recorded by an approval, which claims that it has checked the limit.
+claim never uses cuts.record except [decisions.approve]
 
 fn add_routes(edit router: http.Router<Text>) {
   accounts.add_routes(edit router)
