@@ -12,6 +12,10 @@ spec fn has_depth(interval: Interval, depth: Int) -> Bool {
   interval.top_mm <= depth < interval.bottom_mm
 }
 
+spec fn share_a_depth(a: Interval, b: Interval) -> Bool {
+  any depth: Int { has_depth(a, depth) and has_depth(b, depth) }
+}
+
 spec fn taken(cuts: [Cut], depth: Int) -> Int {
   cuts.sum(cut => if has_depth(cut.interval, depth) { cut.fraction.units } else { 0 })
 }
@@ -49,6 +53,42 @@ pub fn over_limit(cuts: [Cut], wanted: Cut) -> List<Interval> {
   var all = copy cuts
   all.push(wanted)
   stretches_taking(all, half + 1)
+}
+
+// Returns the stretches where half is taken.
+pub fn at_limit(cuts: [Cut]) -> List<Interval> {
+  claim every depth: Int { names(result, depth) == (taken(cuts, depth) >= 5_000) }
+  claim are_apart(result)
+
+  stretches_taking(cuts, half)
+}
+
+// Returns the researchers who have material from some depth of `stretch`.
+pub fn holders(cuts: [Cut], stretch: Interval) -> Set<Int> {
+  claim every id: Int {
+    result.has(id) == any cut in cuts {
+      cut.researcher_id == id and share_a_depth(cut.interval, stretch)
+    }
+  }
+
+  var ids = Set<Int>()
+  for cut in cuts {
+    if overlap(cut.interval, stretch) { ids.add(cut.researcher_id) }
+  }
+
+  ids
+}
+
+fn overlap(a: Interval, b: Interval) -> Bool {
+  claim result == share_a_depth(a, b)
+
+  // If they share any depth, they share the deeper of their tops.
+  spec top = max(a.top_mm, b.top_mm)
+  prove if a.top_mm < b.bottom_mm and b.top_mm < a.bottom_mm {
+    has_depth(a, top) and has_depth(b, top)
+  }
+
+  a.top_mm < b.bottom_mm and b.top_mm < a.bottom_mm
 }
 
 // ## The sweep

@@ -24,3 +24,20 @@ test "cuts only add up where they overlap each other" {
 test "a stretch isn't split where one cut takes over from another" {
   expect over_limit([cut(5, 10, 0.4), cut(0, 5, 0.3)], cut(2, 8, 0.25)) == [span(2, 8)]
 }
+
+test "a stretch is at its limit once half is taken" {
+  expect at_limit([]).is_empty() and at_limit([cut(0, 10, 0.4999)]).is_empty()
+  expect at_limit([cut(10, 20, 0.5), cut(21, 30, 0.25), cut(25, 40, 0.25), cut(0, 10, 0.5)])
+    == [span(0, 20), span(25, 30)]
+}
+
+test "a stretch's holders leave out those whose cuts only touch it" {
+  cuts = [
+    cut(0, 10, 0.1, 1),
+    cut(9, 11, 0.1, 2),
+    cut(12, 13, 0.1, 2),
+    cut(19, 30, 0.1, 3),
+    cut(20, 30, 0.1, 4),
+  ]
+  expect holders(cuts, span(10, 20)) == Set.of([2, 3])
+}

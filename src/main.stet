@@ -16,6 +16,7 @@ import ./cuts
 import ./database
 import ./decisions
 import ./refusals
+import ./reports
 import ./requests
 
 // A cut is only recorded by an approval, which claims that it has checked the limit.
@@ -26,6 +27,7 @@ fn add_routes(edit router: http.Router<Text>) {
   cores.add_routes(edit router)
   requests.add_routes(edit router)
   decisions.add_routes(edit router)
+  reports.add_routes(edit router)
   router.health("/healthz", () => true)
 }
 

@@ -215,6 +215,37 @@ test "only approved cuts of the same core that share a depth count against a req
   })
 }
 
+// ## Reports
+
+test "curators see which stretches are at their limit, and who holds each" {
+  with_server(() => {
+    (ann, bo, core) = (add_researcher("Ann"), add_researcher("Bo"), add_core())
+    path = "/cores/{core}/at-limit"
+    expect admin().get(path).body == `{"items":[]}`
+
+    for (top, bottom, fraction) in [(0, 200, "0.25"), (200, 300, "0.25"), (500, 600, "0.5")] {
+      expect sample(ann, core, top, bottom, fraction).status() == 200
+    }
+
+    for (top, bottom, fraction) in [(100, 400, "0.25"), (600, 700, "0.4999")] {
+      expect sample(bo, core, top, bottom, fraction).status() == 200
+    }
+
+    report = add_curator("Cy").get(path)
+    expect report.int_at("items.size") == 2
+    expect report.json_at("items.0.interval") == `{"top_mm":100,"bottom_mm":300}`
+    expect report.json_at("items.0.holders") == `[{"id":2,"name":"Ann"},{"id":3,"name":"Bo"}]`
+    expect report.json_at("items.1.interval") == `{"top_mm":500,"bottom_mm":600}`
+    expect report.json_at("items.1.holders") == `[{"id":2,"name":"Ann"}]`
+
+    expect admin().get("{path}?limit=1").body
+      == `{"items":[` + report.json_at("items.0") + `],"next":300}`
+    expect admin().get("{path}?limit=1&after=300").body
+      == `{"items":[` + report.json_at("items.1") + `]}`
+    expect ann.get(path).status() == 403 and admin().get("/cores/9/at-limit").status() == 404
+  })
+}
+
 // ## Curators who act at once
 
 fn count(replies: [Reply], status: Int) -> Int { replies.count(reply => reply.status() == status) }
