@@ -246,6 +246,31 @@ test "curators see which stretches are at their limit, and who holds each" {
   })
 }
 
+test "curators list a core's cuts and their holders, by depth" {
+  with_server(() => {
+    (ann, bo, core) = (add_researcher("Ann"), add_researcher("Bo"), add_core())
+    expect sample(ann, core, 200, 300, "0.1").status() == 200
+    expect sample(bo, core, 100, 200, "0.2").status() == 200
+    expect sample(bo, add_core("KTB-2"), 100, 200, "0.2").status() == 200
+    _ = ask(bo, core, 0, 500, "0.1")
+
+    path = "/cores/{core}/cuts"
+    anns = `{"request_id":1,"researcher_id":2,"researcher_name":"Ann",`
+      + `"interval":{"top_mm":200,"bottom_mm":300},"fraction":0.1000}`
+    bos = `{"request_id":2,"researcher_id":3,"researcher_name":"Bo",`
+      + `"interval":{"top_mm":100,"bottom_mm":200},"fraction":0.2000}`
+    expect admin().get(path).json_at("items") == "[{bos},{anns}]"
+    expect admin().get("{path}?top_mm=199&bottom_mm=201").json_at("items") == "[{bos},{anns}]"
+    expect admin().get("{path}?top_mm=200").json_at("items") == "[{anns}]"
+    expect admin().get("{path}?bottom_mm=200").json_at("items") == "[{bos}]"
+    expect admin().get("{path}?top_mm=250&bottom_mm=250").status() == 400
+
+    next = admin().get("{path}?limit=1").text_at("next")
+    expect admin().get("{path}?after={next}").json_at("items") == "[{anns}]"
+    expect ann.get(path).status() == 403 and admin().get("/cores/9/cuts").status() == 404
+  })
+}
+
 // ## Curators who act at once
 
 fn count(replies: [Reply], status: Int) -> Int { replies.count(reply => reply.status() == status) }

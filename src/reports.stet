@@ -1,17 +1,20 @@
 // What curators can ask about a core's material.
+import error
 import json { Json }
 import sql { Row }
-import server/db { Tx }
+import server/db { Page, Tx }
 import server/http
 import server/verbs { Verbs }
 import ./access { Curator }
 import ./cores
 import ./cuts
+import ./fields { Paging }
 import ./limit
-import ./measures { Depth, Interval }
+import ./measures { Depth, Fraction, Interval }
 
 pub fn add_routes(edit router: http.Router<Text>) {
   router.query("GET /cores/:id/at-limit", list_at_limit)
+  router.query("GET /cores/:id/cuts", list_cuts)
 }
 
 type PageSize = Int where 1 <= it <= 100
@@ -39,4 +42,38 @@ fn list_at_limit(curator: Curator, edit tx: Tx, id: Int, paging: DepthPaging) ->
 
   has_more = remaining.size > paging.limit
   FullStretches { items, next: if has_more { remaining[paging.limit - 1].bottom_mm } else { none } }
+}
+
+data HeldCut is Json, Row {
+  request_id: Int,
+  researcher_id: Int,
+  researcher_name: Text,
+  interval: Interval,
+  fraction: Fraction,
+}
+
+// If these are given, only the cuts that overlap them are listed.
+data Window is http.Query { top_mm: Depth? = none, bottom_mm: Depth? = none }
+
+// This says who holds a core's material, whether or not it's at its limit.
+fn list_cuts(
+  curator: Curator,
+  edit tx: Tx,
+  id: Int,
+  window: Window,
+  paging: Paging,
+) -> Page<HeldCut> {
+  if window.top_mm is some(top) and window.bottom_mm is some(bottom) {
+    error.check(top < bottom, "top_mm must be less than bottom_mm")
+  }
+
+  core = cores.find(edit tx, id)
+  var rows: sql.Rows<HeldCut> = """
+    select request_id, researcher_id, account.name as researcher_name, top_mm, bottom_mm, fraction
+    from {access.cuts(curator)} join {access.accounts(curator)} on account.id = cut.researcher_id
+    where core_id = {core.id}
+    """
+  if window.top_mm is some(top) { rows = rows.where("bottom_mm > {top}") }
+  if window.bottom_mm is some(bottom) { rows = rows.where("top_mm < {bottom}") }
+  tx.page<HeldCut>(rows, "top_mm, request_id", paging.page())
 }
