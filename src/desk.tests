@@ -43,10 +43,11 @@ pub fn record_core(client: TestClient, name: Str, top_mm: Int, bottom_mm: Int) -
 pub fn add_core(name: Str = "KTB-1") -> Int { record_core(admin(), name, 0, 10_000).int_at("id") }
 
 pub fn ask(client: TestClient, core_id: Int, top_mm: Int, bottom_mm: Int, fraction: Str) -> Reply {
+  number = json.parse(fraction).root().tree() catch _ { panic("a fraction is a JSON number") }
   body = json.object()
     .int("core_id", core_id)
     .object("interval", interval(top_mm, bottom_mm))
-    .put("fraction", json.parse(fraction).root().tree())
+    .put("fraction", number)
     .text("purpose", "thin sections for {client.name}")
   client.post("/requests", body.finish())
 }

@@ -1,6 +1,8 @@
 import sql
 import tasks
+import server/access_test { Customer }
 import server/db { Schema }
+import server/request_search
 import server/scenarios { Reply, anonymous }
 import server/test_db
 import ./desk {
@@ -402,4 +404,52 @@ test "the database keeps one unchanging cut for each approved request, and no ot
       """)
       == "approved_request_has_cut"
   })
+}
+
+// ## Every route
+
+fn set_up_researcher(name: Str) -> Customer {
+  (researcher, curator) = (add_researcher(name), add_curator("curator for {name}"))
+  core = record_core(curator, "core for {name}", 0, 100).int_at("id")
+  ids = [0, 10, 20, 0, 0].map(top => ask(researcher, core, top, top + 5, "0.5").int_at("id"))
+  _ = approve(curator, ids[0])
+  _ = approve(curator, ids[1])
+  _ = decline(curator, ids[2])
+  _ = researcher.get("/requests?after={researcher.get("/requests?limit=1").text_at("next")}")
+
+  Customer {
+    people: [researcher],
+    staff: [curator],
+    staff_only: [
+      "/accounts/*",
+      "POST /cores",
+      "/cores/:id/at-limit",
+      "/cores/:id/cuts",
+      "/requests/:id/approve",
+      "/requests/:id/decline",
+    ],
+    never_changes: [
+      ([researcher], "select * from cut"),
+      ([researcher], "select * from sample_request where status <> 'pending'"),
+      ([researcher], "select * from core"),
+      ([researcher, curator], "select account::text from account"),
+    ],
+  }
+}
+
+// This finds each route by itself, including any that's added later.
+test "each route keeps researchers apart, and out of the curators' work" {
+  set_time_limit(5m)
+  access_test.run(with_server, set_up_researcher, read_rows: test_db.rows, [
+    :shared("GET /cores"),
+    :shared("GET /cores/:id"),
+    :shared_input("POST /requests", "core_id"),
+  ])
+}
+
+test "no run of requests breaks one of the database's rules, or gets a 500" (
+  seed: request_search.Seed,
+) {
+  set_time_limit(5m)
+  request_search.run(with_server, seed, set_up_researcher)
 }
