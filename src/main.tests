@@ -453,3 +453,78 @@ test "no run of requests breaks one of the database's rules, or gets a 500" (
   set_time_limit(5m)
   request_search.run(with_server, seed, set_up_researcher)
 }
+
+// ## A plain model
+// It keeps what's taken at each millimetre of two short cores, and shares no code with the server.
+// It checks what the proofs can't see: which rows the SQL finds, and what the replies say.
+
+const model_length = 8
+
+type Place = Int where 0 <= it < model_length
+type Eighths = Int where 1 <= it <= 4
+type OneOfTwo = Int where 0 <= it <= 1
+
+data Wish { who: OneOfTwo, core: OneOfTwo, ends: (Place, Place), eighths: Eighths }
+data Millimetre { eighths: Int = 0, holders: Set<Int> = Set() }
+
+// Returns the top and bottom of each run of marked depths.
+fn runs(is_marked: [Bool]) -> List<(Int, Int)> {
+  size = is_marked.size
+  tops =
+    List.filled_by(size, at => at).filter(at => is_marked[at] and is_marked.get(at - 1) != true)
+  tops.map(top => (top, top + (is_marked[top..].find(false) else size - top)))
+}
+
+fn interval_at(reply: Reply, path: Str) -> (Int, Int) {
+  (reply.int_at("{path}.top_mm"), reply.int_at("{path}.bottom_mm"))
+}
+
+fn expect_report(core_id: Int, model: [Millimetre]) {
+  report = admin().get("/cores/{core_id}/at-limit")
+  full = runs(model.map(here => here.eighths == 4))
+  expect report.int_at("items.size") == full.size
+
+  for i, (top, bottom) in full {
+    expect interval_at(report, "items.{i}.interval") == (top, bottom)
+    holders = "items.{i}.holders"
+    listed = List.filled_by(report.int_at("{holders}.size"), j => report.int_at("{holders}.{j}.id"))
+    expect listed
+      == Set.of(model[top..bottom].flat_map(here => here.holders.keys())).keys().sorted()
+  }
+}
+
+test "approvals, refusals and reports agree with a plain model" (wishes: [Wish; 12]) {
+  set_time_limit(5m)
+  with_server(() => {
+    researchers = [add_researcher("Ann"), add_researcher("Bo")]
+    core_ids = [add_core("KTB-1"), add_core("KTB-2")]
+    var models = List.filled(2, List.filled(model_length, Millimetre {}))
+
+    for wish in wishes {
+      (top, bottom) = (min(wish.ends.0, wish.ends.1), max(wish.ends.0, wish.ends.1) + 1)
+      edit model = models[wish.core]
+      over = runs(
+        List.filled_by(
+          model_length,
+          at => top <= at < bottom and model[at].eighths + wish.eighths > 4,
+        )
+      )
+
+      reply =
+        sample(researchers[wish.who], core_ids[wish.core], top, bottom, "0.{wish.eighths * 125}")
+      if over.is_empty() {
+        expect reply.status() == 200
+        for at in top..bottom {
+          model[at].eighths += wish.eighths
+          model[at].holders.add(wish.who + 2)  // The admin's account comes before theirs.
+        }
+      } else {
+        named =
+          List.filled_by(reply.int_at("stretches.size"), i => interval_at(reply, "stretches.{i}"))
+        expect reply.status() == 409 and named == over
+      }
+    }
+
+    for i, model in models { expect_report(core_ids[i], model) }
+  })
+}
