@@ -1,0 +1,80 @@
+"""What the scripts share: starting the built program, and calling it."""
+import contextlib
+import json
+import os
+import secrets
+import subprocess
+import time
+import urllib.error
+import urllib.request
+
+ADMIN = secrets.token_hex(16)
+
+
+class Server:
+    def __init__(self, port):
+        self.url = f"http://127.0.0.1:{port}"
+
+    def call(self, token, method, path, body=None):
+        request = urllib.request.Request(
+            self.url + path,
+            method=method,
+            data=None if body is None else json.dumps(body).encode(),
+            headers={"Authorization": f"Bearer {token}", "Content-Type": "application/json"},
+        )
+        try:
+            with urllib.request.urlopen(request, timeout=60) as reply:
+                return reply.status, json.load(reply)
+        except urllib.error.HTTPError as reply:
+            return reply.code, json.load(reply)
+
+    def expect(self, status, token, method, path, body=None):
+        got, reply = self.call(token, method, path, body)
+        assert got == status, (method, path, got, reply)
+        return reply
+
+    def add_person(self, name, role):
+        account = self.expect(201, ADMIN, "POST", "/accounts", {"name": name, "role": role})
+        return self.expect(201, ADMIN, "POST", f"/accounts/{account['id']}/token")["token"]
+
+    def add_core(self, name, bottom):
+        body = {"name": name, "interval": interval(0, bottom)}
+        return self.expect(201, ADMIN, "POST", "/cores", body)["id"]
+
+    def ask(self, token, core, top, bottom, fraction, purpose=""):
+        body = {"core_id": core, "interval": interval(top, bottom), "fraction": fraction}
+        return self.expect(201, token, "POST", "/requests", {**body, "purpose": purpose})["id"]
+
+
+def interval(top, bottom):
+    return {"top_mm": top, "bottom_mm": bottom}
+
+
+@contextlib.contextmanager
+def serve(copy=0):
+    port = int(os.environ["PORT"]) + copy
+    settings = {**os.environ, "PORT": str(port), "ADMIN_TOKEN": ADMIN}
+    with open(f"server{copy}.log", "w+") as log:
+        process = subprocess.Popen([os.environ["PROGRAM"]], env=settings, stdout=log, stderr=log)
+        try:
+            server = Server(port)
+            wait_until_up(server, process)
+            yield server
+        except BaseException:
+            log.seek(0)
+            print(log.read()[-3000:])
+            raise
+        finally:
+            process.terminate()
+            process.wait()
+
+
+def wait_until_up(server, process):
+    deadline = time.monotonic() + 60
+    while process.poll() is None and time.monotonic() < deadline:
+        try:
+            urllib.request.urlopen(server.url + "/healthz", timeout=5).close()
+            return
+        except OSError:
+            time.sleep(0.1)
+    raise AssertionError("the server didn't start")
