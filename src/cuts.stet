@@ -1,9 +1,14 @@
 // The cuts that have been approved.
 import server/db { Tx }
+import server/http
 import ./access { Curator }
 import ./limit { Cut }
 import ./measures { Interval }
 import ./requests { Request }
+
+// For a route that may go through all of a core's cuts. With 100,000 of them, it comes near the
+// usual limit on CPU time.
+pub const whole_core_options = http.Options { cpu: 5s }
 
 // Returns the core's cuts that share a depth with `interval`.
 pub fn overlapping(curator: Curator, edit tx: Tx, core_id: Int, interval: Interval) -> List<Cut> {

@@ -11,7 +11,7 @@ import ./refusals
 import ./requests { Request, Status }
 
 pub fn add_routes(edit router: http.Router<Text>) {
-  router.change("POST /requests/:id/approve", approve)
+  router.with(cuts.whole_core_options, group => group.change("POST /requests/:id/approve", approve))
   router.change("POST /requests/:id/decline", decline)
 }
 

@@ -13,7 +13,10 @@ import ./limit
 import ./measures { Depth, Fraction, Interval }
 
 pub fn add_routes(edit router: http.Router<Text>) {
-  router.query("GET /cores/:id/at-limit", list_at_limit)
+  router.with(
+    cuts.whole_core_options,
+    group => group.query("GET /cores/:id/at-limit", list_at_limit),
+  )
   router.query("GET /cores/:id/cuts", list_cuts)
 }
 
