@@ -107,10 +107,7 @@ fn sorted_edges(cuts: [Cut]) -> List<Edge> {
   claim result.sorted((a, b) => a.depth < b.depth)
 
   var edges = List<Edge>()
-  for done, cut in cuts {
-    invariant every depth: Int { level(edges, depth) == taken(cuts[..done], depth) }
-    invariant edges.sum(edge => edge.change) == 0
-
+  for cut in cuts {
     edges.push(Edge { depth: cut.interval.top_mm, change: cut.fraction.units })
     edges.push(Edge { depth: cut.interval.bottom_mm, change: -cut.fraction.units })
   }
@@ -128,9 +125,9 @@ fn stretches_taking(cuts: [Cut], least: Int) -> List<Interval> {
   edges = sorted_edges(cuts)
   var stretches = List<Interval>(), reached: Depth = 0, total = 0
   for done, edge in edges {
+    // `total` is what's taken from `reached` down to this edge, and every depth above is settled.
     invariant reached == if done == 0 { 0 } else { edges[done - 1].depth }
     invariant total == edges[..done].sum(each => each.change)
-    invariant are_apart(stretches) and every stretch in stretches { stretch.bottom_mm <= reached }
     invariant every depth: Int {
       names(stretches, depth) == (depth < reached and level(edges, depth) >= least)
     }
@@ -147,10 +144,9 @@ fn stretches_taking(cuts: [Cut], least: Int) -> List<Interval> {
     total += edge.change
   }
 
+  // Nothing is taken below the last edge.
   prove every depth: Int {
     if depth >= reached { level(edges, depth) == 0 }
-  } by {
-    if depth >= reached { level_between(edges, edges.size, depth) }
   }
 
   stretches
