@@ -143,6 +143,9 @@ Cuts is tables.OfMember {
   member_column = "researcher_id"
 }
 
-pub fn cuts(curator: Curator) -> sql.Writable<Cuts, sql.Everyone> {
+pub fn cuts(curator: Curator) -> sql.Rows<Cuts> { Cuts.whole().for_staff(curator).read_only() }
+
+// package.stet lets only cuts.stet call this.
+pub fn cuts_to_record(curator: Curator) -> sql.Writable<Cuts, sql.Everyone> {
   Cuts.whole().for_staff(curator)
 }

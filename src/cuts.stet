@@ -20,7 +20,7 @@ pub fn overlapping(curator: Curator, edit tx: Tx, core_id: Int, interval: Interv
 
 pub fn record(curator: Curator, edit tx: Tx, request: Request) {
   tx.execute("""
-    insert into {access.cuts(curator)}
+    insert into {access.cuts_to_record(curator)}
       (request_id, researcher_id, core_id, top_mm, bottom_mm, fraction)
     values (
       {request.id}, {request.researcher_id}, {request.core_id},
