@@ -119,5 +119,6 @@ pub Migrations is db.Schema {
       "sample_request",
       "(status = 'approved') = exists (select 1 from cut where request_id = sample_request.id)",
     ),
+    db_rules.on_delete("decision_is_never_lost", "sample_request", "old.status = 'pending'"),
   ]
 }

@@ -355,6 +355,13 @@ test "the database keeps a decision final, and takes none from a researcher" {
       == "curator_decides"
     expect refusing_rule("update sample_request set status = 'declined' where id = 2")
       == "decision_is_signed"
+    expect refusing_rule("delete from sample_request where id = 1") == "decision_is_never_lost"
+    expect refusing_rule("""
+      insert into sample_request (
+        researcher_id, core_id, top_mm, bottom_mm, fraction, purpose, status, decided_by, decided_at)
+      values (2, 1, 0, 10, 0.1, '', 'declined', 2, now())
+      """)
+      == "request_starts_pending"
   })
 }
 
