@@ -13,3 +13,14 @@
 5. A researcher can never approve or decline a request.
 6. A request is decided once. An approved one has exactly one cut, of just what was asked for, and that cut is never changed or lost.
 7. The stretches reported as at their limit are exactly those with half taken, and their holders are exactly the researchers with a cut there.
+
+## Other rules
+- A request for more than half, or for depths outside its core, gets 400 at once, since it could never be approved.
+- A request is otherwise accepted whatever has been cut, and holds nothing back while it's pending. Only approved cuts count.
+- A request whose approval is refused stays pending, until a curator declines it.
+- Deciding a request again gets 409 `already_decided`. Requests can't be edited or withdrawn.
+- Another researcher's request gets 404, as if it didn't exist. Ids are given out in order, so their gaps do show how many other requests there are.
+- A stretch is at its limit when exactly half is taken. Neighbouring ones are reported as one, with everyone who has a cut in any part of it.
+- A third or a sixth has to be rounded to four places by whoever asks. The limit is kept on the numbers as they were given.
+- A core's name is unique, compared exactly as it's spelled. Cores and accounts can't be edited or deleted. To shut someone out, the admin issues a new token and doesn't pass it on.
+- A researcher may have 10,000 requests pending. Depths go to 100 km, names to 200 characters and a purpose to 2,000.

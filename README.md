@@ -1,3 +1,67 @@
 # Drill Core Sampling Desk
 
-An HTTP service on Postgres, where researchers request samples of drill cores and curators approve the cuts. SPEC.md is the brief, and NOTES.md has the rules.
+An HTTP service on Postgres, where researchers request samples of drill cores and curators approve the cuts. At least half of a core's cross section always stays archived, at every depth. SPEC.md is the brief, and NOTES.md has the rules and the open questions.
+
+## Running it
+It needs Postgres 14 or later to be installed.
+
+    export ADMIN_TOKEN=$(openssl rand -hex 16)
+    stet run        # builds it, and serves http://127.0.0.1:8080 on a development database
+
+For production, `stet release` builds it into out/. Give that ADMIN_TOKEN (16 bytes or more) and DATABASE_URL, and HOST, PORT and HOSTS (the names it's called by) if need be. It creates its own tables, and several copies can share a database.
+
+In another shell with the same ADMIN_TOKEN:
+
+    call() { token=$1 path=$2; shift 2; curl -s "127.0.0.1:8080$path" -H "Authorization: Bearer $token" "$@"; echo; }
+
+    call $ADMIN_TOKEN /accounts --json '{"name": "Ann", "role": "researcher"}'
+    ANN=$(call $ADMIN_TOKEN /accounts/2/token -X POST | cut -d '"' -f 4)
+    call $ADMIN_TOKEN /cores --json '{"name": "KTB-1", "interval": {"top_mm": 0, "bottom_mm": 9000}}'
+
+    call $ANN /requests --json '{"core_id": 1, "interval": {"top_mm": 1000, "bottom_mm": 2000}, "fraction": 0.5}'
+    call $ANN /requests --json '{"core_id": 1, "interval": {"top_mm": 1500, "bottom_mm": 2500}, "fraction": 0.25}'
+    call $ADMIN_TOKEN /requests/1/approve -X POST
+    call $ADMIN_TOKEN /requests/2/approve -X POST
+    call $ADMIN_TOKEN /cores/1/at-limit
+
+The second approval is refused with 409, and the last two replies are:
+
+    {"error":"less than half would stay archived in the stretch from 1500 to 2000 mm","code":"over_limit","stretches":[{"top_mm":1500,"bottom_mm":2000}]}
+    {"items":[{"interval":{"top_mm":1000,"bottom_mm":2000},"holders":[{"id":2,"name":"Ann"}]}]}
+
+## Routes
+Depths are whole millimetres down the borehole. A fraction is of the whole cross section, from 0.0001 to 0.5, with up to four places. The admin is a curator who also manages the accounts.
+
+| Route | Who | What it does |
+|-|-|-|
+| `POST /accounts` | admin | Registers a `name` with the `role` researcher or curator |
+| `POST /accounts/:id/token` | admin | Issues a token, which is shown once, and ends the account's last one |
+| `GET /accounts` | curators | Lists the accounts |
+| `POST /cores` | curators | Records a core's `name` and `interval` |
+| `GET /cores`, `GET /cores/:id` | anyone signed in | Shows cores |
+| `POST /requests` | researchers | Asks for a `fraction` of an `interval` of `core_id`, with an optional `purpose` |
+| `GET /requests`, `GET /requests/:id` | anyone signed in | Shows a researcher their own requests, and a curator all. The list takes `?core_id=` and `?status=` (pending, approved or declined) |
+| `POST /requests/:id/approve` | curators | Records the cut, or replies 409 with the `stretches` that would go over |
+| `POST /requests/:id/decline` | curators | Declines the request |
+| `GET /cores/:id/at-limit` | curators | Lists the stretches with half taken, each with its holders |
+| `GET /cores/:id/cuts` | curators | Lists the cuts and who holds each, by depth. `?top_mm=` and `?bottom_mm=` keep those that overlap |
+| `GET /healthz` | anyone | Says whether the server is up |
+
+A list has up to 100 `items`, or `?limit=`. If it has a `next`, pass that as `?after=` for more. A write that's sent again with the same `Idempotency-Key` header gets its first reply, except that a token is issued afresh.
+
+## What's checked, and how
+**Proved,** for any list of cuts and at every depth:
+- The depths worked out for a refusal are exactly those where more than half would be taken, as whole stretches in order. So there are none if exactly half would be, or for cuts that only touch.
+- The step that records a cut is only reached by approving a pending request, and only if that leaves half archived beside the cuts that were found around it. Finding those cuts and saving the new one are SQL, which is only tested.
+- The stretches worked out as at their limit are exactly those with half taken, and a stretch's holders are exactly the researchers with a cut there. Paging them and looking up the names are only tested.
+
+**Checked by the database** at each commit, whichever route or program writes, and tested with writes that go around the routes:
+- No new cut takes any depth past half. This check shares no code with the proved one.
+- A decision is final, and is in a curator's name.
+- A request has a cut exactly if it's approved. That cut is what was asked for, and is never changed or deleted.
+
+**Only tested:**
+- Curators who act at once can't break the limit, or decide a request twice. That rests on Postgres's serializable transactions, and is tried with simulated crashes and lost replies, and on two real copies of the server.
+- Researchers see only their own requests, and can't approve or decline. Each route is tried as each kind of caller.
+- The replies to approvals, and the report, agree with a plain model that counts each millimetre.
+- Decisions, reports and lists work on a core with 100,000 cuts. The slowest, a page of stretches with 1,000 holders each, took under a second.
