@@ -91,6 +91,38 @@ fn overlap(a: Interval, b: Interval) -> Bool {
   a.top_mm < b.bottom_mm and b.top_mm < a.bottom_mm
 }
 
+// ## Pages
+
+pub data Page { stretches: List<Interval>, next: Depth? }
+
+// Returns the first `size` of the stretches that end below `after`. One that lies across `after` is
+// given whole, since it may have grown since the page before.
+pub fn page(stretches: [Interval], after: Depth, size: Int) -> Page {
+  require size > 0
+  proved require are_apart(stretches)
+
+  // No depth is skipped between `after` and the next page.
+  claim every depth: Int {
+    if depth >= after and (result.next is none or result.next is some(next) and depth < next) {
+      names(result.stretches, depth) == names(stretches, depth)
+    }
+  }
+
+  claim every shown in result.stretches { stretches.has(shown) and shown.bottom_mm > after }
+  claim are_apart(result.stretches) and result.stretches.size <= size
+
+  // There's only a next page if this one is full, and more is left. It begins where this one ends.
+  claim if result.next is some(next) {
+    result.stretches.size == size
+      and next == result.stretches[size - 1].bottom_mm
+      and any stretch in stretches { stretch.top_mm > next }
+  }
+
+  remaining = stretches.filter(stretch => stretch.bottom_mm > after)
+  if remaining.size <= size { return Page { stretches: remaining, next: none } }
+  Page { stretches: remaining[..size], next: remaining[size - 1].bottom_mm }
+}
+
 // ## The sweep
 // The amount taken only changes at a cut's top or bottom, so it's enough to go down those in order.
 

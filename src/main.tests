@@ -248,6 +248,24 @@ test "curators see which stretches are at their limit, and who holds each" {
   })
 }
 
+test "a stretch that grows between two pages is shown again, whole" {
+  with_server(() => {
+    (ann, bo, core) = (add_researcher("Ann"), add_researcher("Bo"), add_core())
+    for top in [100, 500] {
+      expect sample(ann, core, top, top + 100, "0.5").status() == 200
+    }
+
+    path = "/cores/{core}/at-limit?limit=1"
+    expect admin().get(path).int_at("next") == 200
+    expect sample(bo, core, 200, 300, "0.5").status() == 200
+
+    page = admin().get("{path}&after=200")
+    expect page.json_at("items.0.interval") == `{"top_mm":100,"bottom_mm":300}`
+    expect page.json_at("items.0.holders") == `[{"id":2,"name":"Ann"},{"id":3,"name":"Bo"}]`
+    expect page.int_at("next") == 300
+  })
+}
+
 test "curators list a core's cuts and their holders, by depth" {
   with_server(() => {
     (ann, bo, core) = (add_researcher("Ann"), add_researcher("Bo"), add_core())
@@ -486,10 +504,13 @@ fn interval_at(reply: Reply, path: Str) -> (Int, Int) {
   (reply.int_at("{path}.top_mm"), reply.int_at("{path}.bottom_mm"))
 }
 
-fn expect_report(core_id: Int, model: [Millimetre]) {
-  report = admin().get("/cores/{core_id}/at-limit")
-  full = runs(model.map(here => here.eighths == 4))
+fn expect_page(core_id: Int, model: [Millimetre], after: Int, limit: Int) {
+  report = admin().get("/cores/{core_id}/at-limit?after={after}&limit={limit}")
+  remaining = runs(model.map(here => here.eighths == 4)).filter(((_, bottom)) => bottom > after)
+  full = remaining.first_items(limit)
   expect report.int_at("items.size") == full.size
+  expect report.contains(`"next"`) == (remaining.size > limit)
+  if remaining.size > limit { expect report.int_at("next") == full[limit - 1].1 }
 
   for i, (top, bottom) in full {
     expect interval_at(report, "items.{i}.interval") == (top, bottom)
@@ -532,6 +553,9 @@ test "approvals, refusals and reports agree with a plain model" (wishes: [Wish; 
       }
     }
 
-    for i, model in models { expect_report(core_ids[i], model) }
+    for i, model in models {
+      expect_page(core_ids[i], model, 0, 100)
+      for after in 0..=model_length { expect_page(core_ids[i], model, after, 1) }
+    }
   })
 }

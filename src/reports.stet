@@ -30,12 +30,29 @@ data FullStretch is Json { interval: Interval, holders: List<Holder> }
 data FullStretches is Json { items: List<FullStretch>, next: Depth? }
 
 fn list_at_limit(curator: Curator, edit tx: Tx, id: Int, paging: DepthPaging) -> FullStretches {
+  // The reply is the page that was asked for, of the stretches that the core's cuts have filled.
+  claim if succeeds {
+    any cuts.overlapping(_, _, core_id, _) returned made {
+      any limit.at_limit(counted) returned full {
+        any limit.page(paged, after, size) returned page {
+          core_id == id
+            and counted == made
+            and paged == full
+            and after == paging.after
+            and size == paging.limit
+            and result.items.map(item => item.interval) == page.stretches
+            and result.next == page.next
+        }
+      }
+    }
+  }
+
   core = cores.find(edit tx, id)
   made = cuts.overlapping(curator, edit tx, id, core.interval)
-  remaining = limit.at_limit(made).filter(stretch => stretch.bottom_mm > paging.after)
+  page = limit.page(limit.at_limit(made), paging.after, paging.limit)
 
   var items = List<FullStretch>()
-  for interval in remaining.first_items(paging.limit) {
+  for interval in page.stretches {
     ids = limit.holders(made, interval).keys()
     holders = tx.all<Holder>(
       "select id, name from {access.accounts(curator)} where id = any({ids}) order by id"
@@ -43,8 +60,7 @@ fn list_at_limit(curator: Curator, edit tx: Tx, id: Int, paging: DepthPaging) ->
     items.push(FullStretch { interval, holders })
   }
 
-  has_more = remaining.size > paging.limit
-  FullStretches { items, next: if has_more { remaining[paging.limit - 1].bottom_mm } else { none } }
+  FullStretches { items, next: page.next }
 }
 
 data HeldCut is Json, Row {
