@@ -21,9 +21,13 @@ pub fn register(client: TestClient, name: Str, role: Str) -> Reply {
   client.post("/accounts", json.object().text("name", name).text("role", role).finish())
 }
 
-fn add_person(name: Str, role: Str) -> TestClient {
-  id = register(admin(), name, role).int_at("id")
+// Returns a client with a new token for the account `id`.
+pub fn sign_in(name: Str, id: Int) -> TestClient {
   with_token(name, admin().post("/accounts/{id}/token", "").text_at("token"))
+}
+
+fn add_person(name: Str, role: Str) -> TestClient {
+  sign_in(name, register(admin(), name, role).int_at("id"))
 }
 
 pub fn add_researcher(name: Str) -> TestClient { add_person(name, "researcher") }

@@ -7,7 +7,7 @@ import server/scenarios { Reply, anonymous }
 import server/test_db
 import ./desk {
   add_core, add_curator, add_researcher, admin, approve, ask, decline, record_core, register,
-  sample, with_token,
+  sample, sign_in, with_token,
 }
 
 with scenarios
@@ -129,18 +129,38 @@ test "curators see every request, and a researcher only their own" {
   })
 }
 
-test "a researcher can have 10,000 requests pending, and no more" {
+// Runs a scene in which Ann has 9,999 requests pending, on core 1.
+fn with_backlog(scene: fn()) {
   backlog: Sql = """
     insert into account (name, role) values ('Ann', 'researcher');
     insert into core (name, top_mm, bottom_mm) values ('KTB-1', 0, 10);
     insert into sample_request (researcher_id, core_id, top_mm, bottom_mm, fraction, purpose)
     select 2, 1, 0, 10, 0.1, '' from generate_series(1, 9999)
     """
-  test_db.run(main, database.Migrations.steps, inserts: [backlog], () => {
-    ann = with_token("Ann", admin().post("/accounts/2/token", "").text_at("token"))
+  test_db.run(main, database.Migrations.steps, inserts: [backlog], scene)
+}
+
+test "a researcher can have 10,000 requests pending, and no more" {
+  with_backlog(() => {
+    ann = sign_in("Ann", 2)
     expect ask(ann, 1, 0, 10, "0.1").status() == 201
     expect ask(ann, 1, 0, 10, "0.1").text_at("code") == "too_many_pending"
+    expect ask(ann, add_core("KTB-2"), 0, 10, "0.1").text_at("code") == "too_many_pending"
     expect ask(add_researcher("Bo"), 1, 0, 10, "0.1").status() == 201
+  })
+}
+
+test "each decision makes room for one more request, even if several are sent at once" {
+  with_backlog(() => {
+    ann = sign_in("Ann", 2)
+    expect ask(ann, 1, 0, 10, "0.1").status() == 201
+
+    expect approve(admin(), 1).status() == 200
+    expect ask(ann, 1, 0, 10, "0.1").status() == 201
+
+    expect decline(admin(), 2).status() == 200
+    replies = tasks.map_index(3, _ => ask(ann, 1, 0, 10, "0.1"))
+    expect count(replies, 201) == 1 and count(replies, 409) == 2
   })
 }
 
