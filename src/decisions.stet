@@ -7,6 +7,7 @@ import server/verbs { Verbs }
 import ./access { Curator }
 import ./cuts
 import ./limit { Cut }
+import ./measures { Interval }
 import ./refusals
 import ./requests { Request, Status }
 
@@ -22,6 +23,42 @@ fn approve(curator: Curator, edit tx: Tx, id: Int) -> Request {
   claim before cuts.record(_, _, recorded) {
     recorded.status == :pending and any cuts.overlapping(_, _, core_id, interval) returned found {
       core_id == recorded.core_id and interval == recorded.interval and fits(found, recorded)
+    }
+  }
+
+  // A refusal names just the depths where less than half would be left, and there is one.
+  claim before refusals.over_limit(named) {
+    any find_pending(_, _, _) returned asked {
+      any cuts.overlapping(_, _, core_id, interval) returned found {
+        core_id == asked.core_id
+          and interval == asked.interval
+          and is_shortfall(named, found, asked)
+      }
+    }
+  }
+
+  // That's the only way that a pending request is refused, short of a statement failing.
+  claim if fails {
+    refusals.over_limit called
+      or find_pending failed _
+      or cuts.overlapping failed _
+      or decide failed _
+  }
+
+  // The refusal is the failure that the route ends with, and it has written nothing.
+  claim every refusals.over_limit(_) returned refusal {
+    fails error.Error(e)
+      and identical(e, refusal)
+      and cuts.record never called
+      and decide never called
+  }
+
+  // Success means that the request with this id was cut, once, and was marked as approved.
+  claim before find_pending(_, _, sought) { sought == id and find_pending never called }
+  claim if succeeds {
+    cuts.record.calls.size == 1 and any find_pending(_, _, _) returned asked {
+      cuts.record(request: asked) called
+        and decide(request: asked, status: Status.approved) returned _
     }
   }
 
@@ -47,12 +84,29 @@ spec fn fits(made: [Cut], request: Request) -> Bool {
   }
 }
 
+spec fn would_leave(made: [Cut], request: Request, depth: Int) -> Int {
+  limit.archived(made, depth)
+    - if limit.has_depth(request.interval, depth) { request.fraction.units } else { 0 }
+}
+
+spec fn is_shortfall(stretches: [Interval], made: [Cut], request: Request) -> Bool {
+  not stretches.is_empty() and limit.are_apart(stretches) and every depth: Int {
+    limit.names(stretches, depth) == (would_leave(made, request, depth) < 5_000)
+  }
+}
+
 fn decline(curator: Curator, edit tx: Tx, id: Int) -> Request {
   decide(curator, edit tx, find_pending(curator, edit tx, id), :declined)
 }
 
 fn find_pending(curator: Curator, edit tx: Tx, id: Int) -> Request {
   claim if succeeds { result.status == :pending }
+
+  // It only turns away a request that's missing or decided.
+  claim if fails {
+    Tx.find<Request> failed _
+      or any Tx.find<Request>(_, _, _) returned found { found?.status != Status.pending }
+  }
 
   request = error.found(tx.find<Request>(access.requests_to_decide(curator), id))
   if request.status != :pending {
@@ -63,6 +117,10 @@ fn find_pending(curator: Curator, edit tx: Tx, id: Int) -> Request {
 }
 
 fn decide(curator: Curator, edit tx: Tx, request: Request, status: Status) -> Request {
+  claim if fails {
+    Tx.execute_one<Request> failed _ or Tx.execute_one<Request> returned none
+  }
+
   row.required(tx.execute_one<Request>("""
     update {access.requests_to_decide(curator)}
     set status = {status}, decided_by = {access.account_id(curator)}, decided_at = now()

@@ -8,7 +8,7 @@ pub data Cut is Row { researcher_id: Int, interval: Interval, fraction: Fraction
 // ## What the claims mean
 // Amounts are in a Fraction's units, of which the whole cross section has 10,000.
 
-spec fn has_depth(interval: Interval, depth: Int) -> Bool {
+pub spec fn has_depth(interval: Interval, depth: Int) -> Bool {
   interval.top_mm <= depth < interval.bottom_mm
 }
 
@@ -22,12 +22,12 @@ spec fn taken(cuts: [Cut], depth: Int) -> Int {
 
 pub spec fn archived(cuts: [Cut], depth: Int) -> Int { 10_000 - taken(cuts, depth) }
 
-spec fn names(stretches: [Interval], depth: Int) -> Bool {
+pub spec fn names(stretches: [Interval], depth: Int) -> Bool {
   any stretch in stretches { has_depth(stretch, depth) }
 }
 
 // They're in order of depth, and no two touch, so each is as long as it can be.
-spec fn are_apart(stretches: [Interval]) -> Bool {
+pub spec fn are_apart(stretches: [Interval]) -> Bool {
   every i in 1..stretches.size { stretches[i - 1].bottom_mm < stretches[i].top_mm }
 }
 

@@ -9,6 +9,10 @@ const attachment_name: Str = "stretches"
 // The message names the first stretch, and the reply lists them all.
 pub fn over_limit(stretches: [Interval]) -> error.Error {
   require not stretches.is_empty()
+  claim result.status == 409
+  claim result.attachments().size == 1
+  claim result.attachments()[0].0 == attachment_name
+  claim json.spells(result.attachments()[0].1, copy stretches)
 
   first = stretches[0]
   others: error.Sentence = if stretches.size == 1 {
@@ -27,6 +31,16 @@ pub fn over_limit(stretches: [Interval]) -> error.Error {
 data OverLimit is Json { error: Text, code: Text, stretches: List<Interval> }
 
 pub fn reply(request: http.Request, e: error.Error) -> http.Response {
+  claim every stretches: List<Interval> {
+    if e.attachments() is [(name, encoded)]
+        and name == attachment_name
+        and json.spells(encoded, stretches) {
+      result.status == e.status and result.bytes() is some(body) and any sent: OverLimit {
+        json.spells(body, sent) and sent.stretches == stretches and sent.code == "over_limit"
+      }
+    }
+  }
+
   [(name, encoded)] = e.attachments() else return http.json_errors(request, e)
   if name != attachment_name { return http.json_errors(request, e) }
 
@@ -36,4 +50,15 @@ pub fn reply(request: http.Request, e: error.Error) -> http.Response {
     code: "over_limit",
     stretches,
   }))
+}
+
+// The client gets a 409 that lists the very stretches that the refusal was made from. This is only
+// here to be proved.
+pub fn reply_lists_stretches(request: http.Request, stretches: [Interval]) -> Bool fails nothing {
+  require not stretches.is_empty()
+  claim result
+
+  response = reply(request, over_limit(stretches))
+  sent = json.try_decode<OverLimit>(response.bytes()?.utf8() else return false) else return false
+  response.status == 409 and sent.code == "over_limit" and sent.stretches == stretches
 }
