@@ -120,5 +120,54 @@ pub Migrations is db.Schema {
       "(status = 'approved') = exists (select 1 from cut where request_id = sample_request.id)",
     ),
     db_rules.on_delete("decision_is_never_lost", "sample_request", "old.status = 'pending'"),
+    // This is a plain trigger, since a rule would make a core's requests take turns to commit. They
+    // needn't, because the rules below keep a core and a request's depths from changing.
+    db.step(
+      "request_is_inside_core",
+      """
+        create function request_is_inside_core() returns trigger language plpgsql as $$
+        begin
+          if not exists (
+            select 1 from core
+            where id = new.core_id and top_mm <= new.top_mm and new.bottom_mm <= bottom_mm)
+          then
+            raise check_violation using
+              constraint = 'request_is_inside_core', message = 'the request is outside its core';
+          end if;
+          return null;
+        end $$;
+        create trigger request_is_inside_core after insert on sample_request
+          for each row execute function request_is_inside_core()
+        """,
+    ),
+    // The trigger doesn't look at the requests that were stored before it. This comes before
+    // the rules below, which would keep anyone from mending one.
+    db.step(
+      "no_request_outside_core",
+      """
+        do $$ begin
+          if exists (
+            select 1 from sample_request request join core on core.id = request.core_id
+            where request.top_mm < core.top_mm or request.bottom_mm > core.bottom_mm)
+          then
+            raise 'a stored request is outside its core';
+          end if;
+        end $$
+        """,
+    ),
+    // A request can only be decided. If it could be deleted, it could be put back changed.
+    db_rules.on_update(
+      "request_stays_as_asked",
+      "sample_request",
+      """
+        (new.id, new.researcher_id, new.core_id, new.top_mm, new.bottom_mm, new.fraction,
+          new.purpose, new.requested_at)
+        = (old.id, old.researcher_id, old.core_id, old.top_mm, old.bottom_mm, old.fraction,
+          old.purpose, old.requested_at)
+        """,
+    ),
+    db_rules.on_delete("request_is_never_withdrawn", "sample_request", "old.status <> 'pending'"),
+    db_rules.on_update("core_never_changes", "core", "false"),
+    db_rules.on_delete("core_is_never_lost", "core", "false"),
   ]
 }

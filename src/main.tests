@@ -3,7 +3,7 @@ import tasks
 import server/access_test { Customer }
 import server/db { Schema }
 import server/request_search
-import server/scenarios { Reply, anonymous }
+import server/scenarios { Reply, anonymous, becomes_true, checkpoint, start }
 import server/test_db
 import ./desk {
   add_core, add_curator, add_researcher, admin, approve, ask, decline, record_core, register,
@@ -448,6 +448,88 @@ test "the database keeps one unchanging cut for each approved request, and no ot
       update sample_request set status = 'approved', decided_by = 1, decided_at = now() where id = 2
       """)
       == "approved_request_has_cut"
+  })
+}
+
+test "the database keeps a pending request as it was asked for" {
+  with_server(() => {
+    (ann, core) = (add_researcher("Ann"), add_core())
+    _ = (add_researcher("Bo"), add_core("KTB-2"))
+    asked = ask(ann, core, 10, 20, "0.1")
+
+    changes: List<sql.Statement> = [
+      "update sample_request set id = 9",
+      "update sample_request set researcher_id = 3",
+      "update sample_request set core_id = 2",
+      "update sample_request set top_mm = 9",
+      "update sample_request set bottom_mm = 10001",
+      "update sample_request set fraction = 0.5",
+      "update sample_request set purpose = ''",
+      "update sample_request set requested_at = requested_at - interval '1 day'",
+      """
+        with approved as (
+          update sample_request
+          set fraction = 0.5, status = 'approved', decided_by = 1, decided_at = now() returning *)
+        insert into cut select id, researcher_id, core_id, top_mm, bottom_mm, fraction from approved
+        """,
+    ]
+    for change in changes { expect refusing_rule(change) == "request_stays_as_asked" }
+
+    expect refusing_rule("delete from sample_request") == "request_is_never_withdrawn"
+    expect ann.get("/requests/1").body == asked.body
+  })
+}
+
+// Adds a request on core 1 with no check at all.
+fn force_request(researcher_id: Int, top_mm: Int, bottom_mm: Int) -> sql.Statement {
+  """
+    insert into sample_request (researcher_id, core_id, top_mm, bottom_mm, fraction, purpose)
+    values ({researcher_id}, 1, {top_mm}, {bottom_mm}, 0.1, '')
+    """
+}
+
+test "the database keeps each request inside its core" {
+  with_server(() => {
+    _ = (add_researcher("Ann"), record_core(admin(), "KTB-1", 100, 200), add_core("KTB-2"))
+    expect refusing_rule(force_request(2, 99, 200)) == "request_is_inside_core"
+    expect refusing_rule(force_request(2, 100, 201)) == "request_is_inside_core"
+    expect refusing_rule(force_request(2, 100, 200)) is none
+    expect approve(admin(), admin().get("/requests").int_at("items.0.id")).status() == 200
+
+    expect refusing_rule("update core set bottom_mm = 199 where id = 1") == "core_never_changes"
+    expect refusing_rule("""
+      with gone as (delete from core where id = 1 returning id, name)
+      insert into core select id, name, 100, 199 from gone
+      """)
+      == "core_is_never_lost"
+  })
+}
+
+// Runs a scene on a database from before those rules, which has Ann, a core from 100 to 200 mm and
+// what `request` adds. The server hasn't started yet.
+fn with_old_database(request: Sql, scene: fn()) {
+  rows: Sql = """
+    insert into account (name, role) values ('Ann', 'researcher');
+    insert into core (name, top_mm, bottom_mm) values ('KTB-1', 100, 200)
+    """
+  steps = database.Migrations.steps[..16]
+  test_db.run(main, steps, autostart: false, inserts: [rows, request], scene)
+}
+
+test "an older database is upgraded, and its requests can be approved" {
+  with_old_database("insert into sample_request values (1, 2, 1, 100, 200, 0.1, '')", () => {
+    start([])
+    expect becomes_true(1m, () => anonymous().get("/healthz").end is :status(200))
+    expect approve(admin(), 1).status() == 200
+  })
+}
+
+test "the server doesn't start on an older database with a request outside its core" {
+  with_old_database("insert into sample_request values (1, 2, 1, 100, 201, 0.1, '')", () => {
+    since = checkpoint()
+    start([])
+    expect becomes_true(1m, () => since.exit_codes() == [2])
+    expect since.was_logged("no_request_outside_core was rejected")
   })
 }
 
