@@ -169,5 +169,23 @@ pub Migrations is db.Schema {
     db_rules.on_delete("request_is_never_withdrawn", "sample_request", "old.status <> 'pending'"),
     db_rules.on_update("core_never_changes", "core", "false"),
     db_rules.on_delete("core_is_never_lost", "core", "false"),
+    // Only an account's token changes, so a researcher never becomes a curator.
+    db_rules.on_update(
+      "account_stays_the_same",
+      "account",
+      "(new.id, new.name, new.role) = (old.id, old.name, old.role)",
+    ),
+    db_rules.on_delete("account_is_never_lost", "account", "false"),
+    db.step(
+      "add_nobody_decides_their_own",
+      """
+        alter table sample_request
+          add constraint nobody_decides_their_own check (decided_by <> researcher_id) not valid
+        """,
+    ),
+    db.step(
+      "check_nobody_decides_their_own",
+      "alter table sample_request validate constraint nobody_decides_their_own",
+    ),
   ]
 }

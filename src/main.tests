@@ -390,6 +390,11 @@ test "the database keeps a decision final, and takes none from a researcher" {
     expect refusing_rule("""
       update sample_request set status = 'declined', decided_by = 2, decided_at = now() where id = 2
       """)
+      == "nobody_decides_their_own"
+    _ = add_researcher("Bo")
+    expect refusing_rule("""
+      update sample_request set status = 'declined', decided_by = 3, decided_at = now() where id = 2
+      """)
       == "curator_decides"
     expect refusing_rule("update sample_request set status = 'declined' where id = 2")
       == "decision_is_signed"
@@ -397,7 +402,7 @@ test "the database keeps a decision final, and takes none from a researcher" {
     expect refusing_rule("""
       insert into sample_request (
         researcher_id, core_id, top_mm, bottom_mm, fraction, purpose, status, decided_by, decided_at)
-      values (2, 1, 0, 10, 0.1, '', 'declined', 2, now())
+      values (2, 1, 0, 10, 0.1, '', 'declined', 1, now())
       """)
       == "request_starts_pending"
   })
@@ -502,6 +507,36 @@ test "the database keeps each request inside its core" {
       insert into core select id, name, 100, 199 from gone
       """)
       == "core_is_never_lost"
+  })
+}
+
+test "the database keeps a researcher from becoming a curator" {
+  with_server(() => {
+    id = ask(add_researcher("Ann"), add_core(), 0, 10, "0.1").int_at("id")
+    _ = (add_researcher("Bo"), add_curator("Cy"))
+
+    changes: List<sql.Statement> = [
+      "update account set role = 'curator' where id = 2",
+      "update account set role = 'researcher' where id = 4",
+      "update account set id = 9 where id = 3",
+      "update account set name = 'Bo' where id = 2",
+    ]
+    for change in changes { expect refusing_rule(change) == "account_stays_the_same" }
+
+    expect refusing_rule("""
+      with gone as (delete from account where id = 2 returning *)
+      insert into account select id, name, 'curator', token_hash from gone
+      """)
+      == "account_is_never_lost"
+    expect approve(sign_in("Ann", 2), id).status() == 403
+  })
+}
+
+test "a request that's put in a curator's name can't be decided by them" {
+  with_server(() => {
+    _ = add_core()
+    expect refusing_rule(force_request(1, 0, 10)) is none
+    expect refusing_rule(force_approval(1)) == "nobody_decides_their_own"
   })
 }
 
