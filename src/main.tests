@@ -3,8 +3,9 @@ import tasks
 import server/access_test { Customer }
 import server/db { Schema }
 import server/request_search
-import server/scenarios { Reply, anonymous, becomes_true, checkpoint, start }
+import server/scenarios { Reply, TestClient, anonymous, becomes_true, checkpoint, start }
 import server/test_db
+import server/two_worlds
 import ./desk {
   add_core, add_curator, add_researcher, admin, approve, ask, decline, record_core, register,
   sample, sign_in, with_token,
@@ -614,6 +615,62 @@ test "no run of requests breaks one of the database's rules, or gets a 500" (
 ) {
   set_time_limit(5m)
   request_search.run(with_server, seed, set_up_researcher)
+}
+
+// ## Researchers' privacy
+// Each scene is played in two worlds that differ in Ann's requests, and Bo has to be sent the same
+// bytes in both. Ids are given out in order, so both worlds use up as many.
+
+type Fate = pending | approved | declined
+
+fn with_key(client: TestClient) -> TestClient { client.with_header("idempotency-key", "k") }
+
+// Makes two requests for all that may be cut of the depths, and has the first decided.
+fn ask_twice(client: TestClient, core: Int, fate: Fate) -> Reply {
+  id = ask(client, core, 0, 100, "0.5").int_at("id")
+  match fate {
+    :pending => {}
+    :approved => _ = approve(admin(), id)
+    :declined => _ = decline(admin(), id)
+  }
+
+  _ = ask(with_key(client), core, 100, 200, "0.5")
+  client.get("/requests/{id}")
+}
+
+fn skip_two_ids(client: TestClient) -> Reply {
+  expect refusing_rule("select nextval('sample_request_id_seq') from generate_series(1, 2)") is none
+  client.get("/requests")
+}
+
+test "nothing that Bo is sent depends on whether Ann has requests, or on their fate" {
+  set_time_limit(5m)
+  fate = each(Fate.all)
+  two_worlds.run(with_server, worlds => {
+    (ann, bo, core) = (add_researcher("Ann"), add_researcher("Bo"), add_core())
+    _ = (ask(bo, core, 0, 100, "0.1"), ask(bo, core, 0, 100, "0.1"))
+    _ = worlds.secretly_either(
+      ann,
+      [bo, anonymous()],
+      () => ask_twice(ann, core, fate),
+      () => skip_two_ids(ann),
+    )
+
+    // He tries her ids, which are 3 and 4, her depths and her key, and follows his own cursors.
+    for id in [3, 4] {
+      _ = (bo.get("/requests/{id}"), approve(bo, id), decline(bo, id))
+    }
+
+    _ = bo.get("/requests?limit=2")
+    _ = (ask(bo, core, 0, 100, "0.5"), ask(bo, core, 0, 10_001, "0.5"))
+    _ = ask(with_key(bo), core, 100, 200, "0.5")
+    for limit in 1..=4 {
+      page = bo.get("/requests?limit={limit}")
+      if page.contains(`"next"`) { _ = bo.get("/requests?limit=1&after={page.text_at("next")}") }
+    }
+
+    worlds.also_get(Fate.all.map(status => "/requests?core_id={core}&status={status}"))
+  })
 }
 
 // ## A plain model
