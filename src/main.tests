@@ -574,15 +574,19 @@ test "the server doesn't start on an older database with a request outside its c
 fn set_up_researcher(name: Str) -> Customer {
   (researcher, curator) = (add_researcher(name), add_curator("curator for {name}"))
   core = record_core(curator, "core for {name}", 0, 100).int_at("id")
-  ids = [0, 10, 20, 0, 0].map(top => ask(researcher, core, top, top + 5, "0.5").int_at("id"))
-  _ = approve(curator, ids[0])
-  _ = approve(curator, ids[1])
-  _ = decline(curator, ids[2])
+
+  // The access test tries the earliest requests, so those are left pending, and fit. The last two
+  // would go over the limit.
+  tops = [30, 40, 0, 10, 20, 0, 0]
+  ids = tops.map(top => ask(researcher, core, top, top + 5, "0.5").int_at("id"))
+  _ = approve(curator, ids[2])
+  _ = approve(curator, ids[3])
+  _ = decline(curator, ids[4])
   _ = researcher.get("/requests?after={researcher.get("/requests?limit=1").text_at("next")}")
 
   Customer {
     people: [researcher],
-    staff: [curator],
+    staff: [admin(), curator],
     staff_only: [
       "/accounts/*",
       "POST /cores",
@@ -596,6 +600,7 @@ fn set_up_researcher(name: Str) -> Customer {
       ([researcher], "select * from sample_request where status <> 'pending'"),
       ([researcher], "select * from core"),
       ([researcher, curator], "select account::text from account"),
+      ([curator, admin()], "select id, top_mm, bottom_mm, fraction from sample_request"),
     ],
   }
 }
