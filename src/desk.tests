@@ -46,13 +46,20 @@ pub fn record_core(client: TestClient, name: Str, top_mm: Int, bottom_mm: Int) -
 // Adds a core that runs from 0 to 10 m, and returns its id.
 pub fn add_core(name: Str = "KTB-1") -> Int { record_core(admin(), name, 0, 10_000).int_at("id") }
 
-pub fn ask(client: TestClient, core_id: Int, top_mm: Int, bottom_mm: Int, fraction: Str) -> Reply {
+pub fn ask(
+  client: TestClient,
+  core_id: Int,
+  top_mm: Int,
+  bottom_mm: Int,
+  fraction: Str,
+  purpose: Str? = none,
+) -> Reply {
   number = json.parse(fraction).root().tree() catch _ { panic("a fraction is a JSON number") }
   body = json.object()
     .int("core_id", core_id)
     .object("interval", interval(top_mm, bottom_mm))
     .put("fraction", number)
-    .text("purpose", "thin sections for {client.name}")
+    .text("purpose", purpose else "thin sections for {client.name}")
   client.post("/requests", body.finish())
 }
 

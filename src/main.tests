@@ -122,11 +122,41 @@ test "curators see every request, and a researcher only their own" {
     expect cy.get("/requests?status=pending").int_at("items.size") == 2
     expect cy.get("/requests?status=declined").int_at("items.size") == 0
     expect cy.get("/requests?core_id={other_core}").int_at("items.0.id") == bos
+    expect cy.get("/requests?core_id={other_core}&status=pending").int_at("items.size") == 1
     expect cy.get("/requests/{anns}").status() == 200
 
     expect bo.get("/requests").json_at("items") == "[{bo.get("/requests/{bos}").body}]"
     expect bo.get("/requests?core_id={core}").int_at("items.size") == 0
     expect bo.get("/requests/{anns}").status() == 404
+  })
+}
+
+test "a name has up to 200 characters, and a purpose up to 2,000" {
+  with_server(() => {
+    (ann, core) = (add_researcher("Ann"), add_core())
+    for (extra, status) in [(0, 201), (1, 400)] {
+      name = "é".repeat(200 + extra)
+      expect register(admin(), name, "curator").status() == status
+      expect record_core(admin(), name, 0, 10).status() == status
+      expect ask(ann, core, 0, 10, "0.1", "é".repeat(2_000 + extra)).status() == status
+    }
+
+    expect ann.get("/requests/1").text_at("purpose") == "é".repeat(2_000)
+  })
+}
+
+fn with_key(client: TestClient) -> TestClient { client.with_header("idempotency-key", "k") }
+
+test "a request that's sent again under its key is made once, but a token is issued afresh" {
+  with_server(() => {
+    (ann, core) = (with_key(add_researcher("Ann")), add_core())
+    first = ask(ann, core, 0, 10, "0.1")
+    expect ask(ann, core, 0, 10, "0.1").body == first.body
+    expect ann.get("/requests").json_at("items") == "[{first.body}]"
+
+    tokens =
+      List.filled_by(2, _ => with_key(admin()).post("/accounts/2/token", "").text_at("token"))
+    expect tokens.map(token => with_token("Ann", token).get("/requests").status()) == [401, 200]
   })
 }
 
@@ -233,6 +263,8 @@ test "only approved cuts of the same core that share a depth count against a req
       == `[{"top_mm":100,"bottom_mm":101}]`
     expect sample(ann, core, 199, 300, "0.0001").json_at("stretches")
       == `[{"top_mm":199,"bottom_mm":200}]`
+    expect sample(ann, core, 150, 160, "0.0001").text_at("error")
+      == "less than half would stay archived in the stretch from 150 to 160 mm"
     expect sample(ann, core, 0, 100, "0.5").status() == 200
     expect sample(ann, core, 200, 300, "0.5").status() == 200
   })
@@ -266,6 +298,20 @@ test "curators see which stretches are at their limit, and who holds each" {
     expect admin().get("{path}?limit=1&after=300").body
       == `{"items":[` + report.json_at("items.1") + `]}`
     expect ann.get(path).status() == 403 and admin().get("/cores/9/at-limit").status() == 404
+  })
+}
+
+test "the report reaches both ends of a core that starts below the surface" {
+  with_server(() => {
+    ann = add_researcher("Ann")
+    core = record_core(admin(), "KTB-1", 1000, 2000).int_at("id")
+    for top in [1000, 1999] {
+      expect sample(ann, core, top, top + 1, "0.5").status() == 200
+    }
+
+    report = admin().get("/cores/{core}/at-limit")
+    expect report.json_at("items.0.interval") == `{"top_mm":1000,"bottom_mm":1001}`
+    expect report.json_at("items.1.interval") == `{"top_mm":1999,"bottom_mm":2000}`
   })
 }
 
@@ -309,6 +355,21 @@ test "curators list a core's cuts and their holders, by depth" {
     next = admin().get("{path}?limit=1").text_at("next")
     expect admin().get("{path}?after={next}").json_at("items") == "[{anns}]"
     expect ann.get(path).status() == 403 and admin().get("/cores/9/cuts").status() == 404
+  })
+}
+
+test "cuts are paged by their tops, and those that tie by their requests" {
+  with_server(() => {
+    (ann, core) = (add_researcher("Ann"), add_core())
+    for (top, bottom) in [(10, 30), (0, 90), (10, 20)] {
+      expect sample(ann, core, top, bottom, "0.1").status() == 200
+    }
+
+    path = "/cores/{core}/cuts?limit=2"
+    first = admin().get(path)
+    expect first.int_at("items.0.request_id") == 2 and first.int_at("items.1.request_id") == 1
+    second = admin().get("{path}&after={first.text_at("next")}")
+    expect second.int_at("items.size") == 1 and second.int_at("items.0.request_id") == 3
   })
 }
 
@@ -627,8 +688,6 @@ test "no run of requests breaks one of the database's rules, or gets a 500" (
 // bytes in both. Ids are given out in order, so both worlds use up as many.
 
 type Fate = pending | approved | declined
-
-fn with_key(client: TestClient) -> TestClient { client.with_header("idempotency-key", "k") }
 
 // Makes two requests for all that may be cut of the depths, and has the first decided.
 fn ask_twice(client: TestClient, core: Int, fate: Fate) -> Reply {

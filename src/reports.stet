@@ -30,6 +30,11 @@ data FullStretch is Json { interval: Interval, holders: List<Holder> }
 data FullStretches is Json { items: List<FullStretch>, next: Depth? }
 
 fn list_at_limit(curator: Curator, edit tx: Tx, id: Int, paging: DepthPaging) -> FullStretches {
+  // Cuts are looked for along the whole core.
+  claim before cuts.overlapping(_, _, _, searched) {
+    any cores.find(_, sought) returned found { sought == id and searched == found.interval }
+  }
+
   // The reply is the page that was asked for, of the stretches that the core's cuts have filled.
   claim if succeeds {
     any cuts.overlapping(_, _, core_id, _) returned made {
