@@ -12,6 +12,12 @@ pub const whole_core_options = http.Options { cpu: 5s }
 
 // Returns the core's cuts that share a depth with `interval`.
 pub fn overlapping(curator: Curator, edit tx: Tx, core_id: Int, interval: Interval) -> List<Cut> {
+  claim if succeeds {
+    any Tx.all<Cut>(_, _) returned found { result == found }
+  } else {
+    Tx.all<Cut> failed _
+  }
+
   tx.all<Cut>("""
     select researcher_id, top_mm, bottom_mm, fraction from {access.cuts(curator)}
     where core_id = {core_id} and top_mm < {interval.bottom_mm} and bottom_mm > {interval.top_mm}

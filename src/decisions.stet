@@ -101,6 +101,9 @@ fn decline(curator: Curator, edit tx: Tx, id: Int) -> Request {
 
 fn find_pending(curator: Curator, edit tx: Tx, id: Int) -> Request {
   claim if succeeds { result.status == :pending }
+  claim if succeeds {
+    any Tx.find<Request>(_, _, _) returned found { found == result }
+  }
 
   // It only turns away a request that's missing or decided.
   claim if fails {

@@ -164,6 +164,7 @@ fn stretches_taking(cuts: [Cut], least: Int) -> List<Interval> {
       names(stretches, depth) == (depth < reached and level(edges, depth) >= least)
     }
 
+    // No edge lies between the last one and this, so the level is the same all the way down.
     prove every depth in reached..edge.depth { level(edges, depth) == total } by {
       level_between(edges, done, depth)
     }
