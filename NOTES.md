@@ -9,10 +9,11 @@
 1. At least half the cross section stays archived at every depth of every core, even when curators approve at the same moment.
 2. An approval that fits is never refused. Exactly half may be taken, and cuts that only touch end to end don't overlap.
 3. A refusal names exactly the depths that would go over, and changes nothing.
-4. A researcher sees only their own requests.
-5. A researcher can never approve or decline a request.
+4. A researcher sees only their own requests. Nothing that they're sent depends on anyone else's, apart from the gaps in ids.
+5. A researcher can never approve or decline a request, or become a curator. No request is decided by the one who asked.
 6. A request is decided once. An approved one has exactly one cut, of just what was asked for, and that cut is never changed or lost.
 7. The stretches reported as at their limit are exactly those with half taken, and their holders are exactly the researchers with a cut there.
+8. A request lies inside its core, and neither the core nor what was asked for ever changes.
 
 ## Other rules
 - A request for more than half, or for depths outside its core, gets 400 at once, since it could never be approved.
@@ -21,6 +22,8 @@
 - Deciding a request again gets 409 `already_decided`. Requests can't be edited or withdrawn.
 - Another researcher's request gets 404, as if it didn't exist. Ids are given out in order, so their gaps do show how many other requests there are.
 - A stretch is at its limit when exactly half is taken. Neighbouring ones are reported as one, with everyone who has a cut in any part of it.
+- A page of those has the stretches that end below `after`. So one that has grown since the last page is shown again, whole.
 - A third or a sixth has to be rounded to four places by whoever asks. The limit is kept on the numbers as they were given.
 - A core's name is unique, compared exactly as it's spelled. Cores and accounts can't be edited or deleted. To shut someone out, the admin issues a new token and doesn't pass it on.
 - A researcher may have 10,000 requests pending. Depths go to 100 km, names to 200 characters and a purpose to 2,000.
+- The server won't upgrade an older database in which a request was put outside its core by hand, or was decided by the one who asked. Its log names the step that failed.

@@ -50,18 +50,26 @@ Depths are whole millimetres down the borehole. A fraction is of the whole cross
 A list has up to 100 `items`, or `?limit=`. If it has a `next`, pass that as `?after=` for more. A write that's sent again with the same `Idempotency-Key` header gets its first reply, except that a token is issued afresh.
 
 ## What's checked, and how
-**Proved,** for any list of cuts and at every depth:
+**Proved,** for any list of cuts and at every depth. Each proof starts from the rows that a statement returned, and ends where one is sent. The SQL itself is only tested, and no proof rules out a panic or running out of time.
 - The depths worked out for a refusal are exactly those where more than half would be taken, as whole stretches in order. So there are none if exactly half would be, or for cuts that only touch.
-- The step that records a cut is only reached by approving a pending request, and only if that leaves half archived beside the cuts that were found around it. Finding those cuts and saving the new one are SQL, which is only tested.
-- The stretches worked out as at their limit are exactly those with half taken, and a stretch's holders are exactly the researchers with a cut there. Paging them and looking up the names are only tested.
+- The step that records a cut is only reached by approving a pending request, and only if that leaves half archived beside the cuts that were found around it. An approval that succeeds takes that step once, and also the one that marks the request as approved.
+- A curator's approval of a pending request only fails if a statement fails or finds no row, or if the request and the cuts that were found would leave less than half somewhere. In that last case it takes neither step, and the reply that's made of its failure is a 409 whose JSON lists exactly those depths. That the server sends this reply, and the sentence in it, are only tested.
+- The stretches worked out as at their limit are exactly those with half taken, among the cuts found along the whole core. A page has every such depth from `after` to its `next`, in whole stretches.
+- The holders worked out for a stretch are exactly the researchers with a cut there. Looking up their names and putting them beside that stretch are only tested.
 
-**Checked by the database** at each commit, whichever route or program writes, and tested with writes that go around the routes:
+**Checked by the database** as it runs, whichever route or program writes, and tested with writes that go around the routes:
 - No new cut takes any depth past half. This check shares no code with the proved one.
-- A decision is final, and is in a curator's name.
+- A request is inside its core. What it asks for never changes, and it's never deleted.
+- A decision is final. It's in a curator's name, and never in the name of whoever asked.
 - A request has a cut exactly if it's approved. That cut is what was asked for, and is never changed or deleted.
+- A core never changes, an account only changes its token, and neither is deleted.
+
+The database doesn't know who is really writing. Someone with its password can still add a curator, set a token or sign a decision with a curator's id, and the tables' owner can turn the checks off.
 
 **Only tested:**
 - Curators who act at once can't break the limit, or decide a request twice. That rests on Postgres's serializable transactions, and is tried with simulated crashes and lost replies, and on two real copies of the server.
-- Researchers see only their own requests, and can't approve or decline. Each route is tried as each kind of caller.
-- The replies to approvals, and the report, agree with a plain model that counts each millimetre.
+- Researchers see only their own requests, and can't approve or decline. Only the admin changes accounts. Each route is tried as each kind of caller.
+- A researcher is sent the same bytes, on every route, whether another's requests are pending, approved, declined or were never made. Both runs use up the same ids, since their gaps are a known leak. How long a reply takes isn't compared.
+- The replies to approvals, and the report's pages, agree with a plain model that counts each millimetre.
+- Only pending requests count towards a researcher's 10,000, even if several are sent at once.
 - Decisions, reports and lists work on a core with 100,000 cuts. The slowest, a page of stretches with 1,000 holders each, took under a second.
