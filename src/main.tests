@@ -3,7 +3,7 @@ import tasks
 import server/access_test { Customer }
 import server/db { Schema }
 import server/request_search
-import server/scenarios { Reply, TestClient, anonymous, becomes_true, checkpoint, start }
+import server/scenarios { Reply, TestClient, anonymous, becomes_true, checkpoint, start, wait }
 import server/test_db
 import server/two_worlds
 import ./desk {
@@ -39,6 +39,23 @@ test "a token signs in with its account's role, until the next one replaces it" 
 
     expect admin().post("/accounts/3/token", "").status() == 201
     expect cy.get("/accounts").status() == 401
+  })
+}
+
+test "an approval that's under way isn't saved once its curator's token has been replaced" {
+  with_server(() => {
+    (ann, cy) = (add_researcher("Ann"), add_curator("Cy"))
+    id = ask(ann, add_core(), 0, 10, "0.5").int_at("id")
+
+    (approval, _) = tasks.all(
+      () => cy.with_slow_body(500ms).post("/requests/{id}/approve", `{}`),
+      () => {
+        wait(100ms)
+        expect admin().post("/accounts/3/token", "").status() == 201
+      },
+    )
+
+    expect approval.status() == 401 and test_db.rows("select * from cut").is_empty()
   })
 }
 
