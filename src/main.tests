@@ -441,6 +441,72 @@ test "whatever fails, one of two rival approvals is saved, and its curator's ret
   })
 }
 
+// ## Shutting someone out
+
+type Write = ask | approve | decline | record_core
+type Millis = Int where 0 <= it <= 40
+
+// A write that's sent `sent_at` ms into the scene, and whose body takes `body` ms to arrive.
+data TimedWrite { write: Write, sent_at: Millis, body: Millis }
+
+// Request `n` is pending, and fits.
+fn send(client: TestClient, write: Write, n: Int) -> Reply {
+  match write {
+    :ask => ask(client, 1, 0, 10, "0.1")
+    :approve => client.post("/requests/{n}/approve", `{}`)
+    :decline => client.post("/requests/{n}/decline", `{}`)
+    :record_core => record_core(client, "core {n}", 0, 10)
+  }
+}
+
+// Each write that's saved adds one to this.
+fn saved_count() -> Int {
+  test_db.rows("select id from core").size
+    + test_db.rows("select id from sample_request").size
+    + test_db.rows("select id from sample_request where status <> 'pending'").size
+}
+
+// Keeps those writes waiting in the middle of their transactions.
+fn block_writes(time: Duration) {
+  with db.Pool = db.new_pool(), db.Db = test_db.of_scene() {
+    db.transaction_no_retry(tx => {
+      _ = tx.execute_and_count("lock table core, sample_request in exclusive mode")
+      wait(time)
+    })
+  }
+}
+
+test "once a token has been replaced, nothing more is saved under it, whatever was under way" (
+  writes: [TimedWrite; 4],
+  replaced_at: Millis,
+  blocked_for: Millis,
+) {
+  set_time_limit(5m)
+  with_server(() => {
+    (ann, cy, core) = (add_researcher("Ann"), add_curator("Cy"), add_core())
+    for _ in writes { _ = ask(ann, core, 0, 10, "0.1") }
+    at_first = saved_count()
+
+    (_, replies, when_shut_out) = tasks.all(
+      () => block_writes(1ms * blocked_for),
+      () => tasks.map_index(writes.size, i => {
+        TimedWrite { write, sent_at, body } = writes[i]
+        wait(1ms * sent_at)
+        send((if write == :ask { ann } else { cy }).with_slow_body(1ms * body), write, i + 1)
+      }),
+      () => {
+        wait(1ms * replaced_at)
+        _ = (sign_in("Ann", 2), sign_in("Cy", 3))
+        saved_count()
+      },
+    )
+
+    expect saved_count() == when_shut_out
+    accepted = count(replies, 200) + count(replies, 201)
+    expect accepted == when_shut_out - at_first and count(replies, 401) == writes.size - accepted
+  })
+}
+
 // ## The database's own rules
 // No route can break these, so the tests go around the routes.
 
