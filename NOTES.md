@@ -14,6 +14,7 @@
 6. A request is decided once. An approved one has exactly one cut, of just what was asked for, and that cut is never changed or lost.
 7. The stretches reported as at their limit are exactly those with half taken, and their holders are exactly the researchers with a cut there.
 8. A request lies inside its core, and neither the core nor what was asked for ever changes.
+9. Once the admin is told that a token has been replaced, nothing more is saved under it.
 
 ## Other rules
 - A request for more than half, or for depths outside its core, gets 400 at once, since it could never be approved.
@@ -25,5 +26,6 @@
 - A page of those has the stretches that end below `after`. So one that has grown since the last page is shown again, whole.
 - A third or a sixth has to be rounded to four places by whoever asks. The limit is kept on the numbers as they were given.
 - A core's name is unique, compared exactly as it's spelled. Cores and accounts can't be edited or deleted. To shut someone out, the admin issues a new token and doesn't pass it on.
+- Replacing a token waits for that account's writes that have begun. Its others get 401, or 503 if their body was very slow. A read that's under way may still finish.
 - A researcher may have 10,000 requests pending. Depths go to 100 km, names to 200 characters and a purpose to 2,000.
 - The server won't upgrade an older database in which a request was put outside its core by hand, or was decided by the one who asked. Its log names the step that failed.

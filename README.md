@@ -69,6 +69,7 @@ The database doesn't know who is really writing. Someone with its password can s
 **Only tested:**
 - Curators who act at once can't break the limit, or decide a request twice. That rests on Postgres's serializable transactions, and is tried with simulated crashes and lost replies, and on two real copies of the server.
 - Researchers see only their own requests, and can't approve or decline. Only the admin changes accounts. Each route is tried as each kind of caller.
+- Nothing is saved under a token once it has been replaced, and a stream of writes can't keep the admin from replacing it. Each kind of write is tried, with slow bodies and with waits inside its transaction.
 - A researcher is sent the same bytes, on every route, whether another's requests are pending, approved, declined or were never made. Both runs use up the same ids, since their gaps are a known leak. How long a reply takes isn't compared.
 - The replies to approvals, and the report's pages, agree with a plain model that counts each millimetre.
 - Only pending requests count towards a researcher's 10,000, even if several are sent at once.

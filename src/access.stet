@@ -6,6 +6,7 @@ import json { Json }
 import keys
 import sql { Row }
 import server/auth
+import server/db { Tx }
 import server/http { MaybeStaff, SignedIn, Staff }
 import server/row_ids { Id }
 import server/tables
@@ -21,54 +22,86 @@ pub type Role = researcher | curator | admin
 pub Role is Json
 pub Role is Row
 
-// Curators aren't let in, so nobody can decide a request of their own.
+// Whose token a request came with. The admin's is a setting, so it has no stored hash.
+pub type Login { account_id: Int, token_hash: [u8; 32]? }
+
+// A researcher who is making a request. Curators aren't let in, so nobody can decide their own.
 pub check Researcher { owner: auth.Owner }
 
-pub Researcher is verbs.Caller<Text> {
-  checks = ["researcher"]
-  fn admit(take by: SignedIn<Text>, _given: (), edit _tx: verbs.NoDatabase) -> Researcher {
+pub Researcher is verbs.Caller<Login> {
+  checks = ["researcher", "token held"]
+  fn admit(take by: SignedIn<Login>, _given: (), edit tx: Tx) -> Researcher {
     if by.role != Int(Role.researcher) { fail error.forbidden("only researchers request samples") }
+    hold_token(edit tx, by.id)
     Researcher { owner: by.owner() }
   }
 }
 
-// main gives the library `curator` as the least role of its staff.
-pub type Curator = Staff<Text>
+// main gives the library `curator` as the least role of its staff. This one can only read.
+pub type Curator = Staff<Login>
 
-pub fn account_id(curator: Curator) -> Int {
-  curator.id.to_int() else panic("sign_in names each caller by their account's id")
+// A curator who is making a change.
+pub check ActingCurator { pub curator: Curator }
+
+pub ActingCurator is verbs.Caller<Login> {
+  checks = ["token held"]
+  fn admit(take by: Curator, _given: (), edit tx: Tx) -> ActingCurator {
+    hold_token(edit tx, by.id)
+    ActingCurator { curator: by }
+  }
+}
+
+pub fn account_id(acting: ActingCurator) -> Int { acting.curator.id.account_id }
+
+// A write may wait a long time after it's signed in. So this checks its token again, and keeps that
+// from being replaced until the write has ended. That takes two locks. The advisory one, on the
+// account's id, has a fair queue. The row's notices a replacement that's newer than the
+// transaction.
+fn hold_token(edit tx: Tx, login: Login) {
+  hash = login.token_hash else return
+  _ = tx.one<Text>("select pg_advisory_xact_lock_shared({login.account_id})::text")
+  held = tx.one<Int>("select id from {Accounts.rows()} where token_hash = {hash} for share")
+  if held is none { fail error.new(401, "the token has been replaced") }
+}
+
+// Waits for the writes that hold an account's token, and keeps later ones waiting until the commit.
+pub fn wait_for_token(_: Admin, edit tx: Tx, id: Int) {
+  _ = tx.one<Text>("select pg_advisory_xact_lock({id})::text")
 }
 
 pub check Admin {}
 
-pub Admin is verbs.Caller<Text> {
+pub Admin is verbs.Caller<Login> {
   checks = ["admin"]
   role = Int(Role.admin)
-  fn admit(take _by: SignedIn<Text>, _given: (), edit _tx: verbs.NoDatabase) -> Admin { Admin {} }
+  fn admit(take _by: SignedIn<Login>, _given: (), edit _tx: verbs.NoDatabase) -> Admin { Admin {} }
 }
 
 // The first migration adds this account.
-const admin_id: Str = "1"
+const admin_login = Login { account_id: 1, token_hash: none }
 
 data TokenOwner is Row { id: Int, role: Role }
 
 // The admin's token is a setting. Every other is stored, as its hash.
-pub fn sign_in(request: http.SignInRequest, admin_token: keys.Key) -> auth.SignIn<Text> {
+pub fn sign_in(request: http.SignInRequest, admin_token: keys.Key) -> auth.SignIn<Login> {
   proof = auth.verify_key("ADMIN_TOKEN", request.bearer(), admin_token) catch e {
     return auth.key_unavailable(e)
   }
 
   if proof is not none {
-    return auth.by_proof_lookup(proof, _ => :found(copy admin_id, Int(Role.admin)))
+    return auth.by_proof_lookup_with_id(proof, _ => :found(admin_login, Int(Role.admin)), caller_id)
   }
 
-  auth.by_hash(request.bearer(), hash => {
+  auth.by_hash_with_id(request.bearer(), hash => {
     owner = Accounts.whole().find_by_token<TokenOwner>("token_hash", hash) else return :unknown
-    :found("{owner.id}", Int(owner.role))
-  })
+    :found(Login { account_id: owner.id, token_hash: hash }, Int(owner.role))
+  }, caller_id)
 }
 
+fn caller_id(login: Login) -> Text { "{login.account_id}" }
+
 // ## Tables
+// Rows can only be written by the admin, or by a caller whose token is held.
 
 pub type Accounts {}
 
@@ -105,8 +138,8 @@ pub Cores is row_ids.Table {
 
 pub fn cores() -> sql.Rows<Core> { Cores.readable() }
 
-pub fn cores_to_record(curator: Curator) -> sql.Writable<Cores, sql.Everyone> {
-  Cores.whole().for_staff(curator)
+pub fn cores_to_record(acting: ActingCurator) -> sql.Writable<Cores, sql.Everyone> {
+  Cores.whole().for_staff(acting.curator)
 }
 
 pub type Requests {}
@@ -127,13 +160,13 @@ pub fn own_requests(researcher: Researcher) -> sql.Writable<Requests> {
 }
 
 // Curators see everyone's requests, and a researcher only their own.
-pub fn visible_requests(user: MaybeStaff<Text>) -> sql.Rows<Requests> {
+pub fn visible_requests(user: MaybeStaff<Login>) -> sql.Rows<Requests> {
   if user.staff is some(curator) { return Requests.whole().for_staff(curator).read_only() }
   Requests.readable(user.caller.owner())
 }
 
-pub fn requests_to_decide(curator: Curator) -> sql.Writable<Requests, sql.Everyone> {
-  Requests.whole().for_staff(curator)
+pub fn requests_to_decide(acting: ActingCurator) -> sql.Writable<Requests, sql.Everyone> {
+  Requests.whole().for_staff(acting.curator)
 }
 
 pub type Cuts {}
@@ -146,6 +179,6 @@ Cuts is tables.OfMember {
 pub fn cuts(curator: Curator) -> sql.Rows<Cuts> { Cuts.whole().for_staff(curator).read_only() }
 
 // package.stet lets only cuts.stet call this.
-pub fn cuts_to_record(curator: Curator) -> sql.Writable<Cuts, sql.Everyone> {
-  Cuts.whole().for_staff(curator)
+pub fn cuts_to_record(acting: ActingCurator) -> sql.Writable<Cuts, sql.Everyone> {
+  Cuts.whole().for_staff(acting.curator)
 }

@@ -7,10 +7,10 @@ import server/http { Created }
 import server/row
 import server/row_ids { Id }
 import server/verbs { Verbs }
-import ./access { Accounts, Admin, Curator, Role }
+import ./access { Accounts, Admin, Curator, Login, Role }
 import ./fields { Name, Paging }
 
-pub fn add_routes(edit router: http.Router<Text>) {
+pub fn add_routes(edit router: http.Router<Login>) {
   router.change("POST /accounts", add_account)
   router.read("GET /accounts", list_accounts)
 
@@ -34,8 +34,10 @@ fn list_accounts(curator: Curator, paging: Paging) -> Page<Account> {
   db.page<Account>(access.accounts(curator), "id", paging.page())
 }
 
-// The account's last token stops working.
+// The account's last token stops working. By the reply, each write under it is saved or never will
+// be.
 fn replace_token(admin: Admin, edit tx: Tx, id: Int) -> http.Response {
+  access.wait_for_token(admin, edit tx, id)
   token = auth.new_token()
   tx.must_change(
     "update {access.managed_accounts(admin)} set token_hash = {token.hash} where id = {id}"

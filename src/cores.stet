@@ -4,11 +4,11 @@ import json { Json }
 import server/db { Page, Tx }
 import server/http { Created, SignedIn }
 import server/verbs { Verbs }
-import ./access { Core, Curator }
+import ./access { ActingCurator, Core, Login }
 import ./fields { Name, Paging }
 import ./measures { Interval }
 
-pub fn add_routes(edit router: http.Router<Text>) {
+pub fn add_routes(edit router: http.Router<Login>) {
   router.change("POST /cores", add_core)
   router.read("GET /cores", list_cores)
   router.query("GET /cores/:id", show_core)
@@ -16,20 +16,20 @@ pub fn add_routes(edit router: http.Router<Text>) {
 
 data NewCore is Json { name: Name, interval: Interval }
 
-fn add_core(curator: Curator, edit tx: Tx, new: NewCore) -> Created<Core> {
+fn add_core(acting: ActingCurator, edit tx: Tx, new: NewCore) -> Created<Core> {
   added = tx.execute_one<Core>("""
-    insert into {access.cores_to_record(curator)} (name, top_mm, bottom_mm)
+    insert into {access.cores_to_record(acting)} (name, top_mm, bottom_mm)
     values ({new.name}, {new.interval.top_mm}, {new.interval.bottom_mm})
     on conflict (name) do nothing returning *
     """)
   Created(added else fail error.conflict("another core has that name", code: "name_taken"))
 }
 
-fn list_cores(_: SignedIn<Text>, paging: Paging) -> Page<Core> {
+fn list_cores(_: SignedIn<Login>, paging: Paging) -> Page<Core> {
   db.page<Core>(access.cores(), "id", paging.page())
 }
 
-fn show_core(_: SignedIn<Text>, edit tx: Tx, id: Int) -> Core { find(edit tx, id) }
+fn show_core(_: SignedIn<Login>, edit tx: Tx, id: Int) -> Core { find(edit tx, id) }
 
 // Fails with 404 if there's no such core.
 pub fn find(edit tx: Tx, id: Int) -> Core { error.found(tx.find<Core>(access.cores(), id)) }

@@ -1,7 +1,7 @@
 // The cuts that have been approved.
 import server/db { Tx }
 import server/http
-import ./access { Curator }
+import ./access { ActingCurator, Curator }
 import ./limit { Cut }
 import ./measures { Interval }
 import ./requests { Request }
@@ -24,9 +24,9 @@ pub fn overlapping(curator: Curator, edit tx: Tx, core_id: Int, interval: Interv
     """)
 }
 
-pub fn record(curator: Curator, edit tx: Tx, request: Request) {
+pub fn record(acting: ActingCurator, edit tx: Tx, request: Request) {
   tx.execute("""
-    insert into {access.cuts_to_record(curator)}
+    insert into {access.cuts_to_record(acting)}
       (request_id, researcher_id, core_id, top_mm, bottom_mm, fraction)
     values (
       {request.id}, {request.researcher_id}, {request.core_id},

@@ -4,21 +4,21 @@ import server/db { Tx }
 import server/http
 import server/row
 import server/verbs { Verbs }
-import ./access { Curator }
+import ./access { ActingCurator, Login }
 import ./cuts
 import ./limit { Cut }
 import ./measures { Interval }
 import ./refusals
 import ./requests { Request, Status }
 
-pub fn add_routes(edit router: http.Router<Text>) {
+pub fn add_routes(edit router: http.Router<Login>) {
   router.with(cuts.whole_core_options, group => group.change("POST /requests/:id/approve", approve))
   router.change("POST /requests/:id/decline", decline)
 }
 
 // The transaction is serializable, so if another curator approves a cut that this one should have
 // seen, one of the two runs again. A refused request stays pending.
-fn approve(curator: Curator, edit tx: Tx, id: Int) -> Request {
+fn approve(acting: ActingCurator, edit tx: Tx, id: Int) -> Request {
   // Only a pending request is cut, and only if it fits with the cuts that were found around it.
   claim before cuts.record(_, _, recorded) {
     recorded.status == :pending and any cuts.overlapping(_, _, core_id, interval) returned found {
@@ -62,8 +62,8 @@ fn approve(curator: Curator, edit tx: Tx, id: Int) -> Request {
     }
   }
 
-  request = find_pending(curator, edit tx, id)
-  nearby = cuts.overlapping(curator, edit tx, request.core_id, request.interval)
+  request = find_pending(acting, edit tx, id)
+  nearby = cuts.overlapping(acting.curator, edit tx, request.core_id, request.interval)
   wanted = Cut {
     researcher_id: request.researcher_id,
     interval: request.interval,
@@ -73,8 +73,8 @@ fn approve(curator: Curator, edit tx: Tx, id: Int) -> Request {
   stretches = limit.over_limit(nearby, wanted)
   if not stretches.is_empty() { fail refusals.over_limit(stretches) }
 
-  cuts.record(curator, edit tx, request)
-  decide(curator, edit tx, request, :approved)
+  cuts.record(acting, edit tx, request)
+  decide(acting, edit tx, request, :approved)
 }
 
 // At each depth that's asked for, the request and the cuts leave at least half of 10,000 units.
@@ -95,11 +95,11 @@ spec fn is_shortfall(stretches: [Interval], made: [Cut], request: Request) -> Bo
   }
 }
 
-fn decline(curator: Curator, edit tx: Tx, id: Int) -> Request {
-  decide(curator, edit tx, find_pending(curator, edit tx, id), :declined)
+fn decline(acting: ActingCurator, edit tx: Tx, id: Int) -> Request {
+  decide(acting, edit tx, find_pending(acting, edit tx, id), :declined)
 }
 
-fn find_pending(curator: Curator, edit tx: Tx, id: Int) -> Request {
+fn find_pending(acting: ActingCurator, edit tx: Tx, id: Int) -> Request {
   claim if succeeds { result.status == :pending }
   claim if succeeds {
     any Tx.find<Request>(_, _, _) returned found { found == result }
@@ -111,7 +111,7 @@ fn find_pending(curator: Curator, edit tx: Tx, id: Int) -> Request {
       or any Tx.find<Request>(_, _, _) returned found { found?.status != Status.pending }
   }
 
-  request = error.found(tx.find<Request>(access.requests_to_decide(curator), id))
+  request = error.found(tx.find<Request>(access.requests_to_decide(acting), id))
   if request.status != :pending {
     fail error.conflict("the request was already {request.status}", code: "already_decided")
   }
@@ -119,14 +119,14 @@ fn find_pending(curator: Curator, edit tx: Tx, id: Int) -> Request {
   request
 }
 
-fn decide(curator: Curator, edit tx: Tx, request: Request, status: Status) -> Request {
+fn decide(acting: ActingCurator, edit tx: Tx, request: Request, status: Status) -> Request {
   claim if fails {
     Tx.execute_one<Request> failed _ or Tx.execute_one<Request> returned none
   }
 
   row.required(tx.execute_one<Request>("""
-    update {access.requests_to_decide(curator)}
-    set status = {status}, decided_by = {access.account_id(curator)}, decided_at = now()
+    update {access.requests_to_decide(acting)}
+    set status = {status}, decided_by = {access.account_id(acting)}, decided_at = now()
     where id = {request.id} returning *
     """))
 }

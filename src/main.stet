@@ -9,7 +9,7 @@ import system
 import server/config
 import server/db { Db, Tx }
 import server/http
-import ./access { Role }
+import ./access { Login, Role }
 import ./accounts
 import ./cores
 import ./cuts
@@ -22,7 +22,7 @@ import ./requests
 // A cut is only recorded by an approval, which claims that it has checked the limit.
 claim never uses cuts.record except [decisions.approve]
 
-fn add_routes(edit router: http.Router<Text>) {
+fn add_routes(edit router: http.Router<Login>) {
   accounts.add_routes(edit router)
   cores.add_routes(edit router)
   requests.add_routes(edit router)

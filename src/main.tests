@@ -507,6 +507,26 @@ test "once a token has been replaced, nothing more is saved under it, whatever w
   })
 }
 
+// Otherwise a steady stream of writes could keep the admin waiting for good.
+test "a token's replacement waits for the writes that have begun, and later ones can't overtake it" {
+  with_server(() => {
+    (ann, core) = (add_researcher("Ann"), add_core())
+    (_, statuses, _) = tasks.all(
+      () => block_writes(400ms),
+      () => tasks.map([100ms, 300ms], sent_at => {
+        wait(sent_at)
+        ask(ann, core, 0, 10, "0.1").status()
+      }),
+      () => {
+        wait(200ms)
+        sign_in("Ann", 2)
+      },
+    )
+
+    expect statuses == [201, 401]
+  })
+}
+
 // ## The database's own rules
 // No route can break these, so the tests go around the routes.
 

@@ -5,14 +5,14 @@ import sql { Row }
 import server/db { Page, Tx }
 import server/http
 import server/verbs { Verbs }
-import ./access { Curator }
+import ./access { Curator, Login }
 import ./cores
 import ./cuts
 import ./fields { Paging }
 import ./limit
 import ./measures { Depth, Fraction, Interval }
 
-pub fn add_routes(edit router: http.Router<Text>) {
+pub fn add_routes(edit router: http.Router<Login>) {
   router.with(
     cuts.whole_core_options,
     group => group.query("GET /cores/:id/at-limit", list_at_limit),

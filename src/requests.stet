@@ -7,12 +7,12 @@ import server/http { Created, MaybeStaff }
 import server/row
 import server/row_ids { Id }
 import server/verbs { Verbs }
-import ./access { Requests, Researcher }
+import ./access { Login, Requests, Researcher }
 import ./cores
 import ./fields { Paging, Remark }
 import ./measures { Fraction, Interval }
 
-pub fn add_routes(edit router: http.Router<Text>) {
+pub fn add_routes(edit router: http.Router<Login>) {
   router.change("POST /requests", add_request)
   router.read("GET /requests", list_requests)
   router.query("GET /requests/:id", show_request)
@@ -70,7 +70,7 @@ fn add_request(researcher: Researcher, edit tx: Tx, new: NewRequest) -> Created<
 
 data Filter is http.Query { core_id: Int? = none, status: Status? = none }
 
-fn list_requests(user: MaybeStaff<Text>, filter: Filter, paging: Paging) -> Page<Request> {
+fn list_requests(user: MaybeStaff<Login>, filter: Filter, paging: Paging) -> Page<Request> {
   var rows = access.visible_requests(user)
   if filter.core_id is some(core_id) { rows = rows.where("core_id = {core_id}") }
   if filter.status is some(status) { rows = rows.where("status = {status}") }
@@ -78,6 +78,6 @@ fn list_requests(user: MaybeStaff<Text>, filter: Filter, paging: Paging) -> Page
 }
 
 // Another researcher's request gets 404, as if it didn't exist.
-fn show_request(user: MaybeStaff<Text>, edit tx: Tx, id: Int) -> Request {
+fn show_request(user: MaybeStaff<Login>, edit tx: Tx, id: Int) -> Request {
   error.found(tx.find<Request>(access.visible_requests(user), id))
 }
