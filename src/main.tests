@@ -675,6 +675,19 @@ test "the database keeps each request inside its core" {
   })
 }
 
+test "an import's own table named core doesn't let a request outside the real one" {
+  with_server(() => {
+    _ = (add_researcher("Ann"), record_core(admin(), "KTB-1", 100, 200))
+    expect refusing_rule("""
+      do $$ begin
+        create temporary table core as select 1 as id, 0 as top_mm, 900 as bottom_mm;
+        insert into sample_request values (1, 2, 1, 100, 900, 0.1, '');
+      end $$
+      """)
+      == "request_is_inside_core"
+  })
+}
+
 test "the database keeps a researcher from becoming a curator" {
   with_server(() => {
     id = ask(add_researcher("Ann"), add_core(), 0, 10, "0.1").int_at("id")
