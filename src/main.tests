@@ -688,6 +688,19 @@ test "an import's own table named core doesn't let a request outside the real on
   })
 }
 
+// Unless a function has its own search path, with temporary tables last, the writer chooses what
+// its names mean.
+test "each trigger finds the desk's own tables, whoever sets it off" {
+  with_server(() => {
+    expect test_db.rows("""
+      select distinct proname::text from pg_trigger join pg_proc on pg_proc.oid = tgfoid
+      where not tgisinternal and not exists (
+        select 1 from unnest(proconfig) setting where setting like 'search_path=%, pg_temp')
+      """)
+      == []
+  })
+}
+
 test "the database keeps a researcher from becoming a curator" {
   with_server(() => {
     id = ask(add_researcher("Ann"), add_core(), 0, 10, "0.1").int_at("id")
