@@ -187,5 +187,15 @@ pub Migrations is db.Schema {
       "check_nobody_decides_their_own",
       "alter table sample_request validate constraint nobody_decides_their_own",
     ),
+    // The trigger reads the desk's own table of cores, even if its writer has another of that name.
+    db.step(
+      "request_is_inside_our_core",
+      """
+        do $$ begin
+          execute format(
+            'alter function request_is_inside_core() set search_path = %I, pg_temp', current_schema());
+        end $$
+        """,
+    ),
   ]
 }
