@@ -50,10 +50,11 @@ Depths are whole millimetres down the borehole. A fraction is of the whole cross
 A list has up to 100 `items`, or `?limit=`. If it has a `next`, pass that as `?after=` for more. A write that's sent again with the same `Idempotency-Key` header gets its first reply, except that a token is issued afresh.
 
 ## What's checked, and how
-**Proved,** for any list of cuts and at every depth. Each proof starts from the rows that a statement returned, and ends where one is sent. The SQL itself is only tested, and no proof rules out a panic or running out of time.
+**Proved,** for any list of cuts and at every depth. Each proof starts from the rows that a statement returned, and ends where one is sent. The statements themselves are only tested, including which ids and values they're given, and no proof rules out a panic or running out of time.
 - The depths worked out for a refusal are exactly those where more than half would be taken, as whole stretches in order. So there are none if exactly half would be, or for cuts that only touch.
 - The step that records a cut is only reached by approving a pending request, and only if that leaves half archived beside the cuts that were found around it. An approval that succeeds takes that step once, and also the one that marks the request as approved.
-- A curator's approval of a pending request only fails if a statement fails or finds no row, or if the request and the cuts that were found would leave less than half somewhere. In that last case it takes neither step, and the reply that's made of its failure is a 409 whose JSON lists exactly those depths. That the server sends this reply, and the sentence in it, are only tested.
+- Declining only marks a pending request as declined, and never records a cut.
+- Once a curator has been let in, their approval of a pending request only fails if a statement fails or finds no row, or if the request and the cuts that were found would leave less than half somewhere. In that last case it takes neither step, and the reply that's made of its failure is a 409 whose JSON lists exactly those depths. That the server sends this reply, and the sentence in it, are only tested.
 - The stretches worked out as at their limit are exactly those with half taken, among the cuts found along the whole core. A page has every such depth from `after` to its `next`, in whole stretches.
 - The holders worked out for a stretch are exactly the researchers with a cut there. Looking up their names and putting them beside that stretch are only tested.
 

@@ -32,4 +32,10 @@ fn list_cores(_: SignedIn<Login>, paging: Paging) -> Page<Core> {
 fn show_core(_: SignedIn<Login>, edit tx: Tx, id: Int) -> Core { find(edit tx, id) }
 
 // Fails with 404 if there's no such core.
-pub fn find(edit tx: Tx, id: Int) -> Core { error.found(tx.find<Core>(access.cores(), id)) }
+pub fn find(edit tx: Tx, id: Int) -> Core {
+  claim if succeeds {
+    any Tx.find<Core>(_, _, _) returned found { found == result }
+  }
+
+  error.found(tx.find<Core>(access.cores(), id))
+}

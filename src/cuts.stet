@@ -25,6 +25,8 @@ pub fn overlapping(curator: Curator, edit tx: Tx, core_id: Int, interval: Interv
 }
 
 pub fn record(acting: ActingCurator, edit tx: Tx, request: Request) {
+  claim Tx.execute.calls.size == 1
+
   tx.execute("""
     insert into {access.cuts_to_record(acting)}
       (request_id, researcher_id, core_id, top_mm, bottom_mm, fraction)

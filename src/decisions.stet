@@ -96,6 +96,10 @@ spec fn is_shortfall(stretches: [Interval], made: [Cut], request: Request) -> Bo
 }
 
 fn decline(acting: ActingCurator, edit tx: Tx, id: Int) -> Request {
+  claim before decide(_, _, decided, status) {
+    status == :declined and find_pending(id: id) returned decided
+  }
+
   decide(acting, edit tx, find_pending(acting, edit tx, id), :declined)
 }
 
@@ -120,6 +124,10 @@ fn find_pending(acting: ActingCurator, edit tx: Tx, id: Int) -> Request {
 }
 
 fn decide(acting: ActingCurator, edit tx: Tx, request: Request, status: Status) -> Request {
+  claim if succeeds {
+    any Tx.execute_one<Request>(_, _) returned saved { saved == result }
+  }
+
   claim if fails {
     Tx.execute_one<Request> failed _ or Tx.execute_one<Request> returned none
   }
