@@ -3,7 +3,11 @@
 ## Open questions
 - Does "which researchers hold the material" mean the material of the stretches at their limit, or of the whole core? Curators can ask for either.
 - May a cut be undone, as when a sample comes back or was approved by mistake? The spec doesn't say. Cut rock can't be put back, so for now a cut counts for good.
-- May a curator ask for samples too? For now, no. Someone who does both jobs needs two accounts, and nothing knows that those are one person.
+- May a curator ask for samples too? For now, no. Someone who does both jobs needs two accounts, and nothing knows that those are one person. The admin can also issue a token for anyone's account, and so ask in their name.
+- May a researcher learn how many requests others make? For now they can, roughly, from the gaps between their own ids, but not whose or for what. Random ids would hide that, and would change every request's URL.
+- Are "KTB-1", "ktb-1" and "KTB-1 " the same core? For now they're three. If one piece of rock is recorded twice, half can be cut under each name, and neither record can be removed. Names could be compared without case and spacing instead.
+- Are samples cut in thirds or sixths? Four places can't hold those. A third sixth is refused at 0.1667, and three of 0.1666 aren't reported as at the limit. Exact fractions would mend both.
+- May a curator approve less than was asked for? For now, no. An approval's body is ignored, so one that's sent with a smaller `fraction` still cuts it all.
 
 ## Rules that must always hold
 1. At least half the cross section stays archived at every depth of every core, even when curators approve at the same moment.
@@ -24,6 +28,7 @@
 - Another researcher's request gets 404, as if it didn't exist. Ids are given out in order, so their gaps do show how many other requests there are.
 - A stretch is at its limit when exactly half is taken. Neighbouring ones are reported as one, with everyone who has a cut in any part of it.
 - A page of those has the stretches that end below `after`. So one that has grown since the last page is shown again, whole.
+- A page of those that's too large to send gets 507, and a smaller `limit` works. That takes thousands of holders on every stretch, with very long names.
 - A third or a sixth has to be rounded to four places by whoever asks. The limit is kept on the numbers as they were given.
 - A core's name is unique, compared exactly as it's spelled. Cores and accounts can't be edited or deleted. To shut someone out, the admin issues a new token and doesn't pass it on.
 - Replacing a token waits for that account's writes that have begun. Its others get 401, or 503 if their body was very slow. A read that's under way may still finish.

@@ -47,7 +47,7 @@ Depths are whole millimetres down the borehole. A fraction is of the whole cross
 | `GET /cores/:id/cuts` | curators | Lists the cuts and who holds each, by depth. `?top_mm=` and `?bottom_mm=` keep those that overlap |
 | `GET /healthz` | anyone | Says whether the server is up |
 
-A list has up to 100 `items`, or `?limit=`. If it has a `next`, pass that as `?after=` for more. A write that's sent again with the same `Idempotency-Key` header gets its first reply, except that a token is issued afresh.
+A list has up to 100 `items`, or fewer with `?limit=`. If it has a `next`, pass that as `?after=` for more. A write that was saved, and is sent again within a day with the same `Idempotency-Key` header, gets its first reply, except that a token is issued afresh.
 
 ## What's checked, and how
 **Proved,** for any list of cuts and at every depth. Each proof starts from the rows that a statement returned, and ends where one is sent. The statements themselves are only tested, including which ids and values they're given, and no proof rules out a panic or running out of time.
@@ -65,7 +65,7 @@ A list has up to 100 `items`, or `?limit=`. If it has a `next`, pass that as `?a
 - A request has a cut exactly if it's approved. That cut is what was asked for, and is never changed or deleted.
 - A core never changes, an account only changes its token, and neither is deleted.
 
-The database doesn't know who is really writing. Someone with its password can still add a curator, set a token or sign a decision with a curator's id, and the tables' owner can turn the checks off.
+The database doesn't know who is really writing. Someone with its password can still add a curator or another admin, set a token or sign a decision with a curator's id, and the tables' owner can turn the checks off. Nor does it keep a core within 100 km, and a page of `GET /cores` that has a deeper one gets 500.
 
 **Only tested:**
 - Curators who act at once can't break the limit, or decide a request twice. That rests on Postgres's serializable transactions, and is tried with simulated crashes and lost replies, and on two real copies of the server.
