@@ -95,6 +95,65 @@ test "a core runs downward, between the surface and 100 km" {
   })
 }
 
+// ## Cores' names
+
+fn record_name(name: Str) -> Reply { record_core(admin(), name, 0, 9000) }
+
+fn is_name_taken(reply: Reply) -> Bool {
+  reply.status() == 409 and reply.text_at("code") == "name_taken"
+}
+
+test "a core can't be recorded again in another case, or with white space around its name" {
+  with_server(() => {
+    cy = add_curator("Cy")
+    expect record_core(cy, "KTB-1", 0, 9000).status() == 201
+    for name in ["ktb-1", "KTB-1 ", "\tKtb-1"] {
+      expect is_name_taken(record_core(cy, name, 0, 9000))
+    }
+
+    expect cy.get("/cores").int_at("items.size") == 1
+  })
+}
+
+test "a name is shown as it was sent, and an accent, a gap or punctuation makes another" {
+  with_server(() => {
+    expect record_name(" Äspö  KAS 02").text_at("name") == " Äspö  KAS 02"
+    expect admin().get("/cores/1").text_at("name") == " Äspö  KAS 02"
+    for name in ["ÄSPÖ KAS 02", "äspö\u{a0}kas\u{a0}02"] { expect is_name_taken(record_name(name)) }
+    for name in ["Aspo KAS 02", "Äspö KAS02", "Äspö KAS-02"] {
+      expect record_name(name).status() == 201
+    }
+  })
+}
+
+test "of two curators who record one core at the same moment, one is refused" {
+  with_server(() => {
+    (curators, names) = ([add_curator("Cy"), add_curator("Di")], ["Hole 7", "HOLE 7"])
+    replies = tasks.map_index(2, i => record_core(curators[i], names[i], 0, 9000))
+    expect count(replies, 201) == 1 and replies.count(is_name_taken) == 1
+  })
+}
+
+test "twins in an older database stay separate cores, and one more spelling is refused" {
+  twins: Sql = """
+    insert into account (name, role) values ('Ann', 'researcher');
+    insert into core (name, top_mm, bottom_mm) values ('KTB-1', 0, 9000), ('ktb-1', 0, 9000);
+    insert into sample_request (researcher_id, core_id, top_mm, bottom_mm, fraction, purpose)
+    select 2, id, 1000, 2000, 0.25, '' from core order by id
+    """
+  test_db.run(main, database.Migrations.steps[..27], inserts: [twins], () => {
+    expect admin().get("/cores").json_at("items")
+      == `[{"id":1,"name":"KTB-1","interval":{"top_mm":0,"bottom_mm":9000}},`
+        + `{"id":2,"name":"ktb-1","interval":{"top_mm":0,"bottom_mm":9000}}]`
+    for id in [1, 2] {
+      expect approve(admin(), id).status() == 200
+      expect admin().get("/cores/{id}/cuts").int_at("items.size") == 1
+    }
+
+    expect is_name_taken(record_name("Ktb-1"))
+  })
+}
+
 // ## Requests
 
 test "a researcher asks for a sample, and a curator can't" {
