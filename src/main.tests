@@ -1,5 +1,6 @@
 import sql
 import tasks
+import unicode
 import server/access_test { Customer }
 import server/db { Schema }
 import server/request_search
@@ -131,6 +132,104 @@ test "of two curators who record one core at the same moment, one is refused" {
     (curators, names) = ([add_curator("Cy"), add_curator("Di")], ["Hole 7", "HOLE 7"])
     replies = tasks.map_index(2, i => record_core(curators[i], names[i], 0, 9000))
     expect count(replies, 201) == 1 and replies.count(is_name_taken) == 1
+  })
+}
+
+// Each row has ways to write one sign, and no two rows are the same sign.
+const signs: List<List<Text>> = [
+  ["a", "A"],
+  ["ä", "Ä", "a\u{308}"],
+  ["σ", "Σ", "ς"],
+  ["ß", "SS", "ẞ"],
+  ["-"],
+]
+
+const gaps: List<Text> = ["", " ", "\u{a0}", "\t \u{3000}"]
+
+type Gap = Int where 0 <= it < 4
+type Way = Int where 0 <= it < 3
+type SignRow = Int where 0 <= it < 5
+
+data Sign { row: SignRow, way: Way }
+data Spelling { before: Gap, first: Sign, between: Gap, second: Sign, after: Gap }
+
+fn Sign.written(self) -> Text { signs[@row][@way % signs[@row].size] }
+
+fn Spelling.written(self) -> Text {
+  "{gaps[@before]}{@first.written()}{gaps[@between]}{@second.written()}{gaps[@after]}"
+}
+
+// Which core is meant. That's known from how the name was made, so no text is compared.
+fn Spelling.core(self) -> (Int, Bool, Int) { (@first.row, @between > 0, @second.row) }
+
+test "each core is recorded just once, however it's spelled by curators who act at once" (
+  spellings: [Spelling; 10],
+) {
+  set_time_limit(5m)
+  with_server(() => {
+    curators = [add_curator("Cy"), add_curator("Di")]
+    replies = tasks.map_index(
+      spellings.size,
+      i => record_core(curators[i % 2], spellings[i].written(), 0, 9000),
+    )
+
+    var recorded = List<(Int, Bool, Int)>()
+    for i, reply in replies {
+      if is_name_taken(reply) { continue }
+      expect reply.status() == 201 and reply.text_at("name") == spellings[i].written()
+      recorded.push(spellings[i].core())
+    }
+
+    expect recorded.sorted() == Set.of(spellings.map(each_one => each_one.core())).keys().sorted()
+    expect admin().get("/cores").int_at("items.size") == recorded.size
+  })
+}
+
+// Unicode has no white space, and no letter with a case, after U+1FFFF.
+fn characters(is_wanted: fn(Char) -> Bool) -> List<Text> {
+  var found = List<Text>()
+  for code in 1..0x20000 {
+    if Char.of(u32(code)) is some(c) and is_wanted(c) { found.push("{c}") }
+  }
+
+  found
+}
+
+test "no letter's case makes another core, in any alphabet" {
+  set_time_limit(5m)
+  letters =
+    characters(c => unicode.is_upper(c) or unicode.is_lower(c) or unicode.lower_char(c) != c)
+  with_server(() => {
+    var number = 0
+    for some_letters in letters.chunks(40) {
+      number += 1
+      name = "{number} {some_letters.join("-")}"
+      expect record_name(name).status() == 201
+      for twin in [unicode.upper(name), unicode.lower(name), unicode.fold_full(name)] {
+        expect is_name_taken(record_name(twin))
+      }
+    }
+  })
+}
+
+test "no kind of white space makes another core, but a character that only looks blank does" {
+  with_server(() => {
+    expect record_name("Hole 7").status() == 201
+    for space in characters(c => c.is_space()) {
+      expect is_name_taken(record_name("{space}Hole{space}{space}7{space}"))
+    }
+
+    for blank in ["\u{1f}", "\u{ad}", "\u{200b}", "\u{2800}", "\u{feff}"] {
+      expect record_name("Hole{blank}7").status() == 201
+    }
+  })
+}
+
+test "Turkish has the same name in capitals, with or without the dot on its i" {
+  with_server(() => {
+    for (name, twin) in [("Kızıldere", "KIZILDERE"), ("Germencik", "GERMENCİK")] {
+      expect record_name(name).status() == 201 and is_name_taken(record_name(twin))
+    }
   })
 }
 
