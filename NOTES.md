@@ -5,7 +5,6 @@
 - May a cut be undone, as when a sample comes back or was approved by mistake? The spec doesn't say. Cut rock can't be put back, so for now a cut counts for good.
 - May a curator ask for samples too? For now, no. Someone who does both jobs needs two accounts, and nothing knows that those are one person. The admin can also issue a token for anyone's account, and so ask in their name.
 - May a researcher learn how many requests others make? For now they can, roughly, from the gaps between their own ids, but not whose or for what. Random ids would hide that, and would change every request's URL.
-- Are "KTB-1", "ktb-1" and "KTB-1 " the same core? For now they're three. If one piece of rock is recorded twice, half can be cut under each name, and neither record can be removed. Names could be compared without case and spacing instead.
 - Are samples cut in thirds or sixths? Four places can't hold those. A third sixth is refused at 0.1667, and three of 0.1666 aren't reported as at the limit. Exact fractions would mend both.
 - May a curator approve less than was asked for? For now, no. An approval's body is ignored, so one that's sent with a smaller `fraction` still cuts it all.
 
@@ -19,6 +18,7 @@
 7. The stretches reported as at their limit are exactly those with half taken, and their holders are exactly the researchers with a cut there.
 8. A request lies inside its core, and neither the core nor what was asked for ever changes.
 9. Once the admin is told that a token has been replaced, nothing more is saved under it.
+10. No new core has the same name as another, even when two curators record them at the same moment. Names are the same if they differ only in case, in white space at either end, or in the kind or amount of white space in a gap.
 
 ## Other rules
 - A request for more than half, or for depths outside its core, gets 400 at once, since it could never be approved.
@@ -30,7 +30,9 @@
 - A page of those has the stretches that end below `after`. So one that has grown since the last page is shown again, whole.
 - A page of those that's too large to send gets 507, and a smaller `limit` works. That takes thousands of holders on every stretch, with very long names.
 - A third or a sixth has to be rounded to four places by whoever asks. The limit is kept on the numbers as they were given.
-- A core's name is unique, compared exactly as it's spelled. Cores and accounts can't be edited or deleted. To shut someone out, the admin issues a new token and doesn't pass it on.
+- Core names that match in capitals are the same, so "ß" is "ss". Turkish pairs ı with I and i with İ, so those four count as one letter.
+- An accented letter is the same letter in a core's name whether it's sent as one character, or as a letter and its accent.
+- Cores and accounts can't be edited or deleted. To shut someone out, the admin issues a new token and doesn't pass it on.
 - Replacing a token waits for that account's writes that have begun. Its others get 401, or 503 if their body was very slow. A read that's under way may still finish.
 - A researcher may have 10,000 requests pending. Depths go to 100 km, names to 200 characters and a purpose to 2,000.
 - The server won't upgrade an older database in which a request was put outside its core by hand, or was decided by the one who asked. Its log names the step that failed.

@@ -3,7 +3,7 @@
 An HTTP service on Postgres, where researchers request samples of drill cores and curators approve the cuts. At least half of a core's cross section always stays archived, at every depth. SPEC.md is the brief, and NOTES.md has the rules and the open questions.
 
 ## Running it
-It needs Postgres 14 or later to be installed.
+It needs Postgres 14 or later to be installed, with ICU, which the usual packages have.
 
     export ADMIN_TOKEN=$(openssl rand -hex 16)
     stet run        # builds it, and serves http://127.0.0.1:8080 on a development database
@@ -49,6 +49,13 @@ Depths are whole millimetres down the borehole. A fraction is of the whole cross
 
 A list has up to 100 `items`, or fewer with `?limit=`. If it has a `next`, pass that as `?after=` for more. A write that was saved, and is sent again within a day with the same `Idempotency-Key` header, gets its first reply, except that a token is issued afresh.
 
+### Cores' names
+A core whose name is taken gets 409 `name_taken`. Two names are the same if they differ only in upper and lower case, in white space at either end, or in the kind or amount of white space in a gap between words. Tabs and no-break spaces are white space. A name is stored and shown just as it was sent.
+
+**Any other difference makes another core,** such as punctuation, an accent, or a gap where the other name has none. So the desk can't tell that "KTB-1", "KTB 1" and "KTB1" are one piece of rock, and half could be cut under each. Case is known for every alphabet if Postgres has ICU 72 or later. An older one may miss a few letters that are newer than it is.
+
+A database that already has cores with the same name still opens. They stay separate cores, each with its own requests, cuts and limit, and one more spelling of their name is refused.
+
 ## What's checked, and how
 **Proved,** for any list of cuts and at every depth. Each proof starts from the rows that a statement returned, and ends where one is sent. The statements themselves are only tested, including which ids and values they're given, and no proof rules out a panic or running out of time.
 - The depths worked out for a refusal are exactly those where more than half would be taken, as whole stretches in order. So there are none if exactly half would be, or for cuts that only touch.
@@ -63,6 +70,7 @@ A list has up to 100 `items`, or fewer with `?limit=`. If it has a `next`, pass 
 - A request is inside its core. What it asks for never changes, and it's never deleted.
 - A decision is final. It's in a curator's name, and never in the name of whoever asked.
 - A request has a cut exactly if it's approved. That cut is what was asked for, and is never changed or deleted.
+- No new core has the same name as another. That's tried with every letter that has a case, every kind of white space, and curators who act at once.
 - A core never changes, an account only changes its token, and neither is deleted.
 
 The database doesn't know who is really writing. Someone with its password can still add a curator or another admin, set a token or sign a decision with a curator's id, and the tables' owner can turn the checks off. Nor does it keep a core within 100 km, and a page of `GET /cores` that has a deeper one gets 500.

@@ -3,6 +3,7 @@ import error
 import json { Json }
 import server/db { Page, Tx }
 import server/http { Created, SignedIn }
+import server/row
 import server/verbs { Verbs }
 import ./access { ActingCurator, Core, Login }
 import ./fields { Name, Paging }
@@ -16,13 +17,18 @@ pub fn add_routes(edit router: http.Router<Login>) {
 
 data NewCore is Json { name: Name, interval: Interval }
 
+// The database refuses a name that's taken: by core_name_key if it's spelled just the same, and
+// otherwise by core_name_is_new.
 fn add_core(acting: ActingCurator, edit tx: Tx, new: NewCore) -> Created<Core> {
   added = tx.execute_one<Core>("""
     insert into {access.cores_to_record(acting)} (name, top_mm, bottom_mm)
     values ({new.name}, {new.interval.top_mm}, {new.interval.bottom_mm})
-    on conflict (name) do nothing returning *
-    """)
-  Created(added else fail error.conflict("another core has that name", code: "name_taken"))
+    returning *
+    """) catch error.Error { cause: :duplicate("core_name_key" | "core_name_is_new"), .. } {
+    fail error.conflict("another core has that name", code: "name_taken")
+  }
+
+  Created(row.required(added))
 }
 
 fn list_cores(_: SignedIn<Login>, paging: Paging) -> Page<Core> {

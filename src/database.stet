@@ -197,5 +197,52 @@ pub Migrations is db.Schema {
         end $$
         """,
     ),
+    // Two names are the same core's if they have the same key, which is the name in capitals with
+    // one space in each gap. ICU changes the case, so the database's locale doesn't matter. Lower
+    // case comes first because a few letters have two capitals, and the dot is dropped because
+    // Turkish pairs İ with i. newer_letters has the pairs from Unicode 16 and 17, which ICU may
+    // lack.
+    db.step(
+      "create_name_key",
+      """
+        create function newer_letters(as_capitals boolean) returns text immutable return (
+          select string_agg(
+            chr(i + (case when as_capitals then capital else small end)::int), '' order by small, i)
+          from (values
+            (x'0019b', x'0a7dc', 1), (x'00264', x'0a7cb', 1), (x'01c8a', x'01c89', 1),
+            (x'0a7cd', x'0a7cc', 1), (x'0a7cf', x'0a7ce', 1), (x'0a7d3', x'0a7d2', 1),
+            (x'0a7d5', x'0a7d4', 1), (x'0a7db', x'0a7da', 1),
+            (x'10d70', x'10d50', 22), (x'16ebb', x'16ea0', 25)) as run (small, capital, size),
+            generate_series(0, size - 1) as i);
+        create function in_capitals(name text) returns text immutable return translate(
+          replace(upper(lower(normalize(name, nfd) collate "und-x-icu")), 'I\u{307}', 'I'),
+          newer_letters(false), newer_letters(true));
+        create function name_key(name text) returns text immutable return trim(regexp_replace(
+          in_capitals(name),
+          '[\\t-\\r \\u0085\\u00a0\\u1680\\u2000-\\u200a\\u2028\\u2029\\u202f\\u205f\\u3000]+',
+          ' ', 'g'))
+        """,
+    ),
+    // The keys have a table of their own, since twins that were recorded before this share one.
+    db.step(
+      "core_takes_its_name",
+      """
+        create table taken_name (key text collate "C" constraint core_name_is_new primary key);
+        create function core_takes_its_name() returns trigger language plpgsql as $$
+        begin
+          insert into taken_name values (name_key(new.name));
+          return null;
+        end $$;
+        do $$ begin
+          execute format(
+            'alter function core_takes_its_name() set search_path = %I, pg_temp', current_schema());
+        end $$;
+        create trigger core_takes_its_name after insert on core
+          for each row execute function core_takes_its_name();
+        insert into taken_name select name_key(name) from core on conflict do nothing
+        """,
+    ),
+    db_rules.on_update("taken_name_never_changes", "taken_name", "false"),
+    db_rules.on_delete("taken_name_is_never_freed", "taken_name", "false"),
   ]
 }

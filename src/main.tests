@@ -313,6 +313,9 @@ test "a name has up to 200 characters, and a purpose up to 2,000" {
       name = "é".repeat(200 + extra)
       expect register(admin(), name, "curator").status() == status
       expect record_core(admin(), name, 0, 10).status() == status
+
+      // This note is three characters in a name's key, so it makes the longest one.
+      expect record_core(admin(), "\u{1d160}".repeat(200 + extra), 0, 10).status() == status
       expect ask(ann, core, 0, 10, "0.1", "é".repeat(2_000 + extra)).status() == status
     }
 
@@ -693,7 +696,7 @@ fn refusing_rule(statement: sql.Statement) -> Text? {
   with db.Pool = db.new_pool(), db.Db = test_db.of_scene() {
     _ = db.execute(statement) catch e {
       return match e.cause {
-        :constraint(name) | :foreign_key(name) => copy name
+        :constraint(name) | :foreign_key(name) | :duplicate(name) => copy name
         else => "{e.log_tag()}"
       }
     }
@@ -826,8 +829,8 @@ test "the database keeps each request inside its core" {
 
     expect refusing_rule("update core set bottom_mm = 199 where id = 1") == "core_never_changes"
     expect refusing_rule("""
-      with gone as (delete from core where id = 1 returning id, name)
-      insert into core select id, name, 100, 199 from gone
+      with gone as (delete from core where id = 1 returning id)
+      insert into core select id, 'KTB-3', 100, 199 from gone
       """)
       == "core_is_never_lost"
   })
@@ -843,6 +846,18 @@ test "an import's own table named core doesn't let a request outside the real on
       end $$
       """)
       == "request_is_inside_core"
+  })
+}
+
+test "the database keeps a core's name taken, whoever records the core" {
+  with_server(() => {
+    _ = add_core("KTB-1")
+    expect refusing_rule("insert into core values (8, ' ktb-1', 0, 10)") == "core_name_is_new"
+    expect refusing_rule("insert into core values (9, 'KTB-2', 0, 10)") is none
+    expect is_name_taken(record_name("ktb-2"))
+
+    expect refusing_rule("update taken_name set key = key || '.'") == "taken_name_never_changes"
+    expect refusing_rule("delete from taken_name") == "taken_name_is_never_freed"
   })
 }
 
