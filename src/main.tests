@@ -406,6 +406,35 @@ test "a curator approves a request once, and a researcher never can" {
   })
 }
 
+test "an approval that names a smaller fraction is refused, and nothing is cut" {
+  with_server(() => {
+    (ann, cy, core) = (add_researcher("Ann"), add_curator("Cy"), add_core())
+    id = ask(ann, core, 1000, 2000, "0.25").int_at("id")
+    path = "/requests/{id}/approve"
+    expect cy.post(path, `{"fraction": 0.125}`).status() == 400
+    expect cy.post(path, "fraction=0.125", :form).status() == 400
+    expect cy.post("{path}?fraction=0.125", "").status() == 400
+    expect ann.get("/requests/{id}").text_at("status") == "pending"
+    expect cy.get("/cores/{core}/cuts").int_at("items.size") == 0
+
+    expect cy.post(path, `{}`).status() == 200
+    made = cy.get("/cores/{core}/cuts")
+    expect made.int_at("items.size") == 1 and made.json_at("items.0.fraction") == "0.2500"
+  })
+}
+
+test "a decline that gives a reason is refused, since the reason would be lost" {
+  with_server(() => {
+    (ann, cy) = (add_researcher("Ann"), add_curator("Cy"))
+    id = ask(ann, add_core(), 1000, 2000, "0.25").int_at("id")
+    for (client, status) in [(cy, 400), (ann, 403), (anonymous(), 401)] {
+      expect client.post("/requests/{id}/decline", `{"reason": "too much"}`).status() == status
+    }
+
+    expect decline(cy, id).status() == 200
+  })
+}
+
 test "a refusal names the depths that would go over, and changes nothing" {
   with_server(() => {
     (ann, core) = (add_researcher("Ann"), add_core())
