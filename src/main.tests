@@ -1,10 +1,13 @@
+import json
 import sql
 import tasks
 import unicode
 import server/access_test { Customer }
 import server/db { Schema }
 import server/request_search
-import server/scenarios { Reply, TestClient, anonymous, becomes_true, checkpoint, start, wait }
+import server/scenarios {
+  BodyType, Reply, TestClient, anonymous, becomes_true, checkpoint, start, wait,
+}
 import server/test_db
 import server/two_worlds
 import ./desk {
@@ -432,6 +435,67 @@ test "a decline that gives a reason is refused, since the reason would be lost" 
     }
 
     expect decline(cy, id).status() == 200
+  })
+}
+
+const empty_bodies: List<Text> = ["", `{}`, " \{\n\t\}\r\n"]
+
+const other_bodies: List<Text> = [
+  `{"fraction":0.125}`,
+  `{"interval":{"top_mm":0,"bottom_mm":5}}`,
+  `{"reason":null}`,
+  `{"":{}}`,
+  `{}{"fraction":0.125}`,
+  `{`,
+  `[]`,
+  `null`,
+  `""`,
+  "0.125",
+  "fraction=0.125",
+  " ",
+]
+
+const queries: List<Text> = [
+  "?fraction=0.125", "?reason=", "?reason", "?=1", "?id=1", "?&a", "?%ff",
+]
+
+test "a decision is only saved if nothing came with it, and who is calling is checked first" {
+  (verb, body_type) = (each("approve", "decline"), each(BodyType.json, :form, :text))
+  with_server(() => {
+    (ann, cy, core) = (add_researcher("Ann"), add_curator("Cy"), add_core())
+    ids = empty_bodies.map(_ => ask(ann, core, 0, 10, "0.1").int_at("id"))
+    at_first = saved_count()
+
+    var unwanted = List<(Text, Text)>()
+    for body in other_bodies { unwanted.push(("", body)) }
+    for query in queries {
+      for body in empty_bodies { unwanted.push((query, body)) }
+    }
+
+    for (query, body) in unwanted {
+      for (client, status) in [(cy, 400), (admin(), 400), (ann, 403), (anonymous(), 401)] {
+        expect client.post("/requests/1/{verb}{query}", body, body_type).status() == status
+      }
+    }
+
+    expect saved_count() == at_first and test_db.rows("select * from cut").is_empty()
+    for i, body in empty_bodies {
+      expect cy.post("/requests/{ids[i]}/{verb}", body, body_type).status() == 200
+    }
+  })
+}
+
+test "no field, of any name or value, gets a decision saved" (name: Text, value: json.Sample) {
+  set_time_limit(5m)
+  with_server(() => {
+    _ = ask(add_researcher("Ann"), add_core(), 0, 10, "0.1")
+    body = json.object().put(name, value.tree()).finish()
+    for verb in ["approve", "decline"] {
+      expect admin().post("/requests/1/{verb}", body).status() == 400
+      expect admin().post("/requests/1/{verb}?{name.percent_encode()}=1", "").status() == 400
+    }
+
+    expect admin().get("/requests/1").text_at("status") == "pending"
   })
 }
 
