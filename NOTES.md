@@ -6,7 +6,6 @@
 - May a curator ask for samples too? For now, no. Someone who does both jobs needs two accounts, and nothing knows that those are one person. The admin can also issue a token for anyone's account, and so ask in their name.
 - May a researcher learn how many requests others make? For now they can, roughly, from the gaps between their own ids, but not whose or for what. Random ids would hide that, and would change every request's URL.
 - Are samples cut in thirds or sixths? Four places can't hold those. A third sixth is refused at 0.1667, and three of 0.1666 aren't reported as at the limit. Exact fractions would mend both.
-- May a curator approve less than was asked for? For now, no. An approval's body is ignored, so one that's sent with a smaller `fraction` still cuts it all.
 
 ## Rules that must always hold
 1. At least half the cross section stays archived at every depth of every core, even when curators approve at the same moment.
@@ -19,6 +18,7 @@
 8. A request lies inside its core, and neither the core nor what was asked for ever changes.
 9. Once the admin is told that a token has been replaced, nothing more is saved under it.
 10. No new core has the same name as another, even when two curators record them at the same moment. Names are the same if they differ only in case, in white space at either end, or in the kind or amount of white space in a gap.
+11. A decision is never saved if it came with a field that the desk would ignore.
 
 ## Other rules
 - A request for more than half, or for depths outside its core, gets 400 at once, since it could never be approved.

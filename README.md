@@ -47,6 +47,8 @@ Depths are whole millimetres down the borehole. A fraction is of the whole cross
 | `GET /cores/:id/cuts` | curators | Lists the cuts and who holds each, by depth. `?top_mm=` and `?bottom_mm=` keep those that overlap |
 | `GET /healthz` | anyone | Says whether the server is up |
 
+Approve and decline take no body, or an empty JSON object, and no query field. Anything else gets 400 and leaves the request pending, so a curator can't approve less than was asked for, or give a reason.
+
 A list has up to 100 `items`, or fewer with `?limit=`. If it has a `next`, pass that as `?after=` for more. A write that was saved, and is sent again within a day with the same `Idempotency-Key` header, gets its first reply, except that a token is issued afresh.
 
 ### Cores' names
@@ -61,7 +63,7 @@ A database that already has cores with the same name still opens. They stay sepa
 - The depths worked out for a refusal are exactly those where more than half would be taken, as whole stretches in order. So there are none if exactly half would be, or for cuts that only touch.
 - The step that records a cut is only reached by approving a pending request, and only if that leaves half archived beside the cuts that were found around it. An approval that succeeds takes that step once, and also the one that marks the request as approved.
 - Declining only marks a pending request as declined, and never records a cut.
-- Once a curator has been let in, their approval of a pending request only fails if a statement fails or finds no row, or if the request and the cuts that were found would leave less than half somewhere. In that last case it takes neither step, and the reply that's made of its failure is a 409 whose JSON lists exactly those depths. That the server sends this reply, and the sentence in it, are only tested.
+- Once a curator has been let in, and their body and query have been accepted, their approval of a pending request only fails if a statement fails or finds no row, or if the request and the cuts that were found would leave less than half somewhere. In that last case it takes neither step, and the reply that's made of its failure is a 409 whose JSON lists exactly those depths. That the server sends this reply, and the sentence in it, are only tested.
 - The stretches worked out as at their limit are exactly those with half taken, among the cuts found along the whole core. A page has every such depth from `after` to its `next`, in whole stretches.
 - The holders worked out for a stretch are exactly the researchers with a cut there. Looking up their names and putting them beside that stretch are only tested.
 
@@ -78,6 +80,7 @@ The database doesn't know who is really writing. Someone with its password can s
 **Only tested:**
 - Curators who act at once can't break the limit, or decide a request twice. That rests on Postgres's serializable transactions, and is tried with simulated crashes and lost replies, and on two real copies of the server.
 - Researchers see only their own requests, and can't approve or decline. Only the admin changes accounts. Each route is tried as each kind of caller.
+- A decision that comes with any other body, or a query, is refused. The step that saves a decision can't be called without that check, and what the check accepts is tried with generated fields.
 - Nothing is saved under a token once it has been replaced, and a stream of writes can't keep the admin from replacing it. Each kind of write is tried, with slow bodies and with waits inside its transaction.
 - A researcher is sent the same bytes, on every route, whether another's requests are pending, approved, declined or were never made. Both runs use up the same ids, since their gaps are a known leak. How long a reply takes isn't compared.
 - The replies to approvals, and the report's pages, agree with a plain model that counts each millimetre.

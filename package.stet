@@ -8,4 +8,5 @@ limits src/main.stet
   // One file says which rows a statement can reach. Plain SQL can reach any (stet doc POSTGRES).
   only src/access may use server/tables
   only src/cuts may use src/access.cuts_to_record
+  only src/decisions may use src/access.requests_to_decide
   nobody may use db.unchecked

@@ -165,6 +165,7 @@ pub fn visible_requests(user: MaybeStaff<Login>) -> sql.Rows<Requests> {
   Requests.readable(user.caller.owner())
 }
 
+// package.stet lets only decisions.stet call this.
 pub fn requests_to_decide(acting: ActingCurator) -> sql.Writable<Requests, sql.Everyone> {
   Requests.whole().for_staff(acting.curator)
 }

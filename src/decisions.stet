@@ -6,6 +6,7 @@ import server/row
 import server/verbs { Verbs }
 import ./access { ActingCurator, Login }
 import ./cuts
+import ./fields { NoFields }
 import ./limit { Cut }
 import ./measures { Interval }
 import ./refusals
@@ -18,7 +19,13 @@ pub fn add_routes(edit router: http.Router<Login>) {
 
 // The transaction is serializable, so if another curator approves a cut that this one should have
 // seen, one of the two runs again. A refused request stays pending.
-fn approve(acting: ActingCurator, edit tx: Tx, id: Int) -> Request {
+fn approve(
+  acting: ActingCurator,
+  edit tx: Tx,
+  id: Int,
+  call: http.Request,
+  body: http.Body,
+) -> Request {
   // Only a pending request is cut, and only if it fits with the cuts that were found around it.
   claim before cuts.record(_, _, recorded) {
     recorded.status == :pending and any cuts.overlapping(_, _, core_id, interval) returned found {
@@ -37,9 +44,11 @@ fn approve(acting: ActingCurator, edit tx: Tx, id: Int) -> Request {
     }
   }
 
-  // That's the only way that a pending request is refused, short of a statement failing.
+  // That's the only way that a pending request is refused, short of a field being sent or a
+  // statement failing.
   claim if fails {
     refusals.over_limit called
+      or fields.refuse_any failed _
       or find_pending failed _
       or cuts.overlapping failed _
       or decide failed _
@@ -62,6 +71,7 @@ fn approve(acting: ActingCurator, edit tx: Tx, id: Int) -> Request {
     }
   }
 
+  no_fields = fields.refuse_any(call, body)
   request = find_pending(acting, edit tx, id)
   nearby = cuts.overlapping(acting.curator, edit tx, request.core_id, request.interval)
   wanted = Cut {
@@ -74,7 +84,7 @@ fn approve(acting: ActingCurator, edit tx: Tx, id: Int) -> Request {
   if not stretches.is_empty() { fail refusals.over_limit(stretches) }
 
   cuts.record(acting, edit tx, request)
-  decide(acting, edit tx, request, :approved)
+  decide(acting, edit tx, request, :approved, no_fields)
 }
 
 // At each depth that's asked for, the request and the cuts leave at least half of 10,000 units.
@@ -95,12 +105,19 @@ spec fn is_shortfall(stretches: [Interval], made: [Cut], request: Request) -> Bo
   }
 }
 
-fn decline(acting: ActingCurator, edit tx: Tx, id: Int) -> Request {
-  claim before decide(_, _, decided, status) {
+fn decline(
+  acting: ActingCurator,
+  edit tx: Tx,
+  id: Int,
+  call: http.Request,
+  body: http.Body,
+) -> Request {
+  claim before decide(_, _, decided, status, _) {
     status == :declined and find_pending(id: id) returned decided
   }
 
-  decide(acting, edit tx, find_pending(acting, edit tx, id), :declined)
+  no_fields = fields.refuse_any(call, body)
+  decide(acting, edit tx, find_pending(acting, edit tx, id), :declined, no_fields)
 }
 
 fn find_pending(acting: ActingCurator, edit tx: Tx, id: Int) -> Request {
@@ -123,7 +140,14 @@ fn find_pending(acting: ActingCurator, edit tx: Tx, id: Int) -> Request {
   request
 }
 
-fn decide(acting: ActingCurator, edit tx: Tx, request: Request, status: Status) -> Request {
+// A decision is on the whole request, as it was asked for. A field that came with it would be lost.
+fn decide(
+  acting: ActingCurator,
+  edit tx: Tx,
+  request: Request,
+  status: Status,
+  _: NoFields,
+) -> Request {
   claim if succeeds {
     any Tx.execute_one<Request>(_, _) returned saved { saved == result }
   }
