@@ -781,6 +781,30 @@ test "a token's replacement waits for the writes that have begun, and later ones
   })
 }
 
+// ## Writes that are too large
+
+const good_request: Str = `{"core_id":1,"interval":{"top_mm":0,"bottom_mm":10},"fraction":0.1}`
+const good_core: Str = `{"name":"KTB-2","interval":{"top_mm":0,"bottom_mm":10}}`
+
+test "a body of 65,537 bytes gets 413, and one of 65,536 is read" {
+  with_server(() => {
+    (ann, cy) = (add_researcher("Ann"), add_curator("Cy"))
+    _ = ask(ann, add_core(), 0, 10, "0.1")
+    at_first = saved_count()
+
+    expect ask(ann, 1, 0, 10, "0.1", "a".repeat(70_000)).text_at("error")
+      == "the request is too large"
+    expect ann.post("/requests", good_request.pad_end(65_537)).status() == 413
+    expect cy.post("/cores", good_core.pad_end(65_537)).status() == 413
+    for verb in ["approve", "decline"] {
+      expect cy.post("/requests/1/{verb}", `{}`.pad_end(65_537)).status() == 413
+    }
+
+    expect saved_count() == at_first
+    expect ann.post("/requests", good_request.pad_end(65_536)).status() == 201
+  })
+}
+
 // ## The database's own rules
 // No route can break these, so the tests go around the routes.
 
