@@ -805,6 +805,51 @@ test "a body of 65,537 bytes gets 413, and one of 65,536 is read" {
   })
 }
 
+// Each write, with a body that it accepts, and the names of those who may send it.
+const write_routes: List<(Text, Text, List<Text>)> = [
+  ("/requests", good_request, ["Ann"]),
+  ("/cores", good_core, ["Cy", "admin"]),
+  ("/requests/1/approve", `{}`, ["Cy", "admin"]),
+  ("/requests/1/decline", `{}`, ["Cy", "admin"]),
+  ("/accounts", `{"name":"Bo","role":"researcher"}`, ["admin"]),
+  ("/accounts/2/token", "", ["admin"]),
+]
+
+fn everything_saved() -> List<List<Text?>> {
+  test_db.rows("""
+    select account::text from account union all select core::text from core
+    union all select sample_request::text from sample_request union all select cut::text from cut
+    order by 1
+    """)
+}
+
+type Excess = Int where 1 <= it <= 200_000
+
+test "each write that's too large is refused, whoever sends it and however, and saves nothing" (
+  excess: Excess,
+  body_time: Millis,
+  has_key: Bool,
+) {
+  set_time_limit(5m)
+  with_server(() => {
+    (ann, cy) = (add_researcher("Ann"), add_curator("Cy"))
+    _ = ask(ann, add_core(), 0, 10, "0.1")
+    at_first = everything_saved()
+
+    for (path, body, senders) in write_routes {
+      too_large = body.pad_end(65_536 + excess)
+      expect anonymous().post(path, too_large).status() == 401
+      for caller in [ann, cy, admin()] {
+        client = (if has_key { with_key(caller) } else { caller }).with_slow_body(1ms * body_time)
+        expect client.post(path, too_large).status()
+          == if senders.has(caller.name) { 413 } else { 403 }
+      }
+    }
+
+    expect everything_saved() == at_first
+  })
+}
+
 // ## The database's own rules
 // No route can break these, so the tests go around the routes.
 
