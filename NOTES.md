@@ -19,6 +19,7 @@
 9. Once the admin is told that a token has been replaced, nothing more is saved under it.
 10. No new core has the same name as another, even when two curators record them at the same moment. Names are the same if they differ only in case, in white space at either end, or in the kind or amount of white space in a gap.
 11. A decision is never saved if it came with a field that the desk would ignore.
+12. A write that's too large is refused with a 4xx, and saves nothing.
 
 ## Other rules
 - A request for more than half, or for depths outside its core, gets 400 at once, since it could never be approved.

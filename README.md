@@ -49,6 +49,8 @@ Depths are whole millimetres down the borehole. A fraction is of the whole cross
 
 Approve and decline take no body, or an empty JSON object, and no query field. Anything else gets 400 and leaves the request pending, so a curator can't approve less than was asked for, or give a reason.
 
+A body of over 65,536 bytes gets 413, once its sender is known to be allowed on that route.
+
 A list has up to 100 `items`, or fewer with `?limit=`. If it has a `next`, pass that as `?after=` for more. A write that was saved, and is sent again within a day with the same `Idempotency-Key` header, gets its first reply, except that a token is issued afresh.
 
 ### Cores' names
@@ -81,6 +83,7 @@ The database doesn't know who is really writing. Someone with its password can s
 - Curators who act at once can't break the limit, or decide a request twice. That rests on Postgres's serializable transactions, and is tried with simulated crashes and lost replies, and on two real copies of the server.
 - Researchers see only their own requests, and can't approve or decline. Only the admin changes accounts. Each route is tried as each kind of caller.
 - A decision that comes with any other body, or a query, is refused. The step that saves a decision can't be called without that check, and what the check accepts is tried with generated fields.
+- A write that's too large is refused and saves nothing. Each write is tried as each kind of caller, and a researcher's and a curator's are also sent in chunks.
 - Nothing is saved under a token once it has been replaced, and a stream of writes can't keep the admin from replacing it. Each kind of write is tried, with slow bodies and with waits inside its transaction.
 - A researcher is sent the same bytes, on every route, whether another's requests are pending, approved, declined or were never made. Both runs use up the same ids, since their gaps are a known leak. How long a reply takes isn't compared.
 - The replies to approvals, and the report's pages, agree with a plain model that counts each millimetre.

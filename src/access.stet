@@ -59,7 +59,15 @@ pub fn account_id(acting: ActingCurator) -> Int { acting.curator.id.account_id }
 // transaction.
 fn hold_token(edit tx: Tx, login: Login) {
   hash = login.token_hash else return
-  _ = tx.one<Text>("select pg_advisory_xact_lock_shared({login.account_id})::text")
+  is_read_only = tx.one<Bool>("""
+    select current_setting('transaction_read_only')::boolean
+    from pg_advisory_xact_lock_shared({login.account_id})
+    """)
+
+  // Before it refuses a body as too large, the library admits its sender in a read-only
+  // transaction. That can't lock a row, and needn't, since it can't save anything.
+  if is_read_only == true { return }
+
   held = tx.one<Int>("select id from {Accounts.rows()} where token_hash = {hash} for share")
   if held is none { fail error.new(401, "the token has been replaced") }
 }
