@@ -1,11 +1,7 @@
 # Notes
 
 ## Open questions
-- Does "which researchers hold the material" mean the material of the stretches at their limit, or of the whole core? Curators can ask for either.
-- May a cut be undone, as when a sample comes back or was approved by mistake? The spec doesn't say. Cut rock can't be put back, so for now a cut counts for good.
-- May a curator ask for samples too? For now, no. Someone who does both jobs needs two accounts, and nothing knows that those are one person. The admin can also issue a token for anyone's account, and so ask in their name.
-- May a researcher learn how many requests others make? For now they can, roughly, from the gaps between their own ids, but not whose or for what. Random ids would hide that, and would change every request's URL.
-- Are samples cut in thirds or sixths? Four places can't hold those. A third sixth is refused at 0.1667, and three of 0.1666 aren't reported as at the limit. Exact fractions would mend both.
+None.
 
 ## Rules that must always hold
 1. At least half the cross section stays archived at every depth of every core, even when curators approve at the same moment.
@@ -26,11 +22,14 @@
 - A request is otherwise accepted whatever has been cut, and holds nothing back while it's pending. Only approved cuts count.
 - A request whose approval is refused stays pending, until a curator declines it.
 - Deciding a request again gets 409 `already_decided`. Requests can't be edited or withdrawn.
-- Another researcher's request gets 404, as if it didn't exist. Ids are given out in order, so their gaps do show how many other requests there are.
+- A cut that has been made counts for good, even if its sample comes back or it was approved by mistake.
+- Curators don't request samples. Someone who does both jobs needs two accounts, and nothing knows that those are one person. The admin can issue a token for anyone's account, and so ask in their name.
+- Another researcher's request gets 404, as if it didn't exist. Ids are given out in order, and their gaps may show roughly how many other requests there are.
+- Holders are given both for each stretch at its limit, and for the whole core.
 - A stretch is at its limit when exactly half is taken. Neighbouring ones are reported as one, with everyone who has a cut in any part of it.
 - A page of those has the stretches that end below `after`. So one that has grown since the last page is shown again, whole.
 - A page of those that's too large to send gets 507, and a smaller `limit` works. That takes thousands of holders on every stretch, with very long names.
-- A third or a sixth has to be rounded to four places by whoever asks. The limit is kept on the numbers as they were given.
+- Fractions keep four places, so whoever asks for a third or a sixth rounds it. The limit is kept on the numbers as they were given.
 - Core names that match in capitals are the same, so "ß" is "ss". Turkish pairs ı with I and i with İ, so those four count as one letter.
 - An accented letter is the same letter in a core's name whether it's sent as one character, or as a letter and its accent.
 - Cores and accounts can't be edited or deleted. To shut someone out, the admin issues a new token and doesn't pass it on.

@@ -1,6 +1,6 @@
 # Drill Core Sampling Desk
 
-An HTTP service on Postgres, where researchers request samples of drill cores and curators approve the cuts. At least half of a core's cross section always stays archived, at every depth. SPEC.md is the brief, and NOTES.md has the rules and the open questions.
+An HTTP service on Postgres, where researchers request samples of drill cores and curators approve the cuts. At least half of a core's cross section always stays archived, at every depth. SPEC.md is the brief, and NOTES.md has the rules.
 
 ## Running it
 It needs Postgres 14 or later to be installed, with ICU, which the usual packages have.
