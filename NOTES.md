@@ -7,7 +7,7 @@ None.
 1. At least half the cross section stays archived at every depth of every core, even when curators approve at the same moment.
 2. An approval that fits is never refused. Exactly half may be taken, and cuts that only touch end to end don't overlap.
 3. A refusal names exactly the depths that would go over, and changes nothing.
-4. A researcher sees only their own requests. Nothing that they're sent depends on anyone else's, apart from the gaps in ids.
+4. A researcher sees only their own requests and series. Nothing that they're sent depends on anyone else's, apart from the gaps in ids.
 5. A researcher can never approve or decline a request, or become a curator. No request is decided by the one who asked.
 6. A request is decided once. An approved one has exactly one cut, of just what was asked for, and that cut is never changed or lost.
 7. The stretches reported as at their limit are exactly those with half taken, and their holders are exactly the researchers with a cut there.
@@ -16,15 +16,19 @@ None.
 10. No new core has the same name as another, even when two curators record them at the same moment. Names are the same if they differ only in case, in white space at either end, or in the kind or amount of white space in a gap.
 11. A decision is never saved if it came with a field that the desk would ignore.
 12. A write that's too large is refused with a 4xx, and saves nothing.
+13. A call that records or decides a series saves all that it asked for or nothing, even if curators act at once or the server stops midway.
+14. Approving just the samples that a series' `fits` lists succeeds, if there are any and nothing has been decided since.
 
 ## Other rules
 - A request for more than half, or for depths outside its core, gets 400 at once, since it could never be approved.
+- So does a series whose samples alone would take more than half anywhere. That's checked after each sample, and before the number pending.
+- An error about one sample names it by its place in the list, counting from 0, as in `samples[1]`. If several are outside the core, it names the first.
 - A request is otherwise accepted whatever has been cut, and holds nothing back while it's pending. Only approved cuts count.
 - A request whose approval is refused stays pending, until a curator declines it.
-- Deciding a request again gets 409 `already_decided`. Requests can't be edited or withdrawn.
+- Deciding a request again gets 409 `already_decided`. Requests and series can't be edited or withdrawn.
 - A cut that has been made counts for good, even if its sample comes back or it was approved by mistake.
 - Curators don't request samples. Someone who does both jobs needs two accounts, and nothing knows that those are one person. The admin can issue a token for anyone's account, and so ask in their name.
-- Another researcher's request gets 404, as if it didn't exist. Ids are given out in order, and their gaps may show roughly how many other requests there are.
+- Another researcher's request or series gets 404, as if it didn't exist. Ids are given out in order, and their gaps may show roughly how many others there are. A series' samples needn't have consecutive ids.
 - Holders are given both for each stretch at its limit, and for the whole core.
 - A stretch is at its limit when exactly half is taken. Neighbouring ones are reported as one, with everyone who has a cut in any part of it.
 - A page of those has the stretches that end below `after`. So one that has grown since the last page is shown again, whole.
@@ -34,5 +38,5 @@ None.
 - An accented letter is the same letter in a core's name whether it's sent as one character, or as a letter and its accent.
 - Cores and accounts can't be edited or deleted. To shut someone out, the admin issues a new token and doesn't pass it on.
 - Replacing a token waits for that account's writes that have begun. Its others get 401, or 503 if their body was very slow. A read that's under way may still finish.
-- A researcher may have 10,000 requests pending. Depths go to 100 km, names to 200 characters and a purpose to 2,000.
+- A researcher may have 10,000 requests pending, counting each sample of a series. Depths go to 100 km, names to 200 characters and a purpose to 2,000.
 - The server won't upgrade an older database in which a request was put outside its core by hand, or was decided by the one who asked. Its log names the step that failed.
