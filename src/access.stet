@@ -167,9 +167,13 @@ pub fn own_requests(researcher: Researcher) -> sql.Writable<Requests> {
   Requests.writable(researcher.owner)
 }
 
+pub fn all_requests(curator: Curator) -> sql.Rows<Requests> {
+  Requests.whole().for_staff(curator).read_only()
+}
+
 // Curators see everyone's requests, and a researcher only their own.
 pub fn visible_requests(user: MaybeStaff<Login>) -> sql.Rows<Requests> {
-  if user.staff is some(curator) { return Requests.whole().for_staff(curator).read_only() }
+  if user.staff is some(curator) { return all_requests(curator) }
   Requests.readable(user.caller.owner())
 }
 

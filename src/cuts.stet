@@ -24,14 +24,32 @@ pub fn overlapping(curator: Curator, edit tx: Tx, core_id: Int, interval: Interv
     """)
 }
 
-pub fn record(acting: ActingCurator, edit tx: Tx, request: Request) {
+// Returns the cuts between the top of the highest request and the bottom of the deepest.
+pub fn around(curator: Curator, edit tx: Tx, wanted: [Request]) -> List<Cut> {
+  require not wanted.is_empty() and wanted.all(request => request.core_id == wanted[0].core_id)
+  claim if succeeds {
+    any overlapping(_, _, core_id, searched) returned found {
+      result == found and every request in wanted {
+        request.core_id == core_id and searched.contains(request.interval)
+      }
+    }
+  } else {
+    overlapping failed _
+  }
+
+  var span = wanted[0].interval
+  for request in wanted { span = span.stretched_over(request.interval) }
+  overlapping(curator, edit tx, wanted[0].core_id, span)
+}
+
+pub fn record(acting: ActingCurator, edit tx: Tx, approved: [Request]) {
   claim Tx.execute.calls.size == 1
 
+  ids = approved.map(request => request.id.value)
   tx.execute("""
     insert into {access.cuts_to_record(acting)}
       (request_id, researcher_id, core_id, top_mm, bottom_mm, fraction)
-    values (
-      {request.id}, {request.researcher_id}, {request.core_id},
-      {request.interval.top_mm}, {request.interval.bottom_mm}, {request.fraction})
+    select id, researcher_id, core_id, top_mm, bottom_mm, fraction
+    from {access.all_requests(acting.curator)} where id = any({ids})
     """)
 }

@@ -2,7 +2,6 @@
 import error
 import server/db { Tx }
 import server/http
-import server/row
 import server/verbs { Verbs }
 import ./access { ActingCurator, Login }
 import ./cuts
@@ -17,8 +16,6 @@ pub fn add_routes(edit router: http.Router<Login>) {
   router.change("POST /requests/:id/decline", decline)
 }
 
-// The transaction is serializable, so if another curator approves a cut that this one should have
-// seen, one of the two runs again. A refused request stays pending.
 fn approve(
   acting: ActingCurator,
   edit tx: Tx,
@@ -26,35 +23,57 @@ fn approve(
   call: http.Request,
   body: http.Body,
 ) -> Request {
-  // Only a pending request is cut, and only if it fits with the cuts that were found around it.
+  // Success means that the request with this id was approved, once, and no other.
+  claim before find_pending(_, _, sought) { sought == id and find_pending never called }
+  claim before approve_all(_, _, chosen, _) {
+    approve_all never called and any find_pending(_, _, _) returned asked { chosen == [asked] }
+  }
+
+  claim if succeeds { approve_all returned _ }
+
+  // A pending request is only refused if a field was sent, or by approve_all and with its failure.
+  claim if fails {
+    fields.refuse_any failed _ or find_pending failed _ or approve_all failed _
+  }
+
+  claim every refusals.over_limit(_) returned refusal {
+    fails error.Error(e) and identical(e, refusal)
+  }
+
+  no_fields = fields.refuse_any(call, body)
+  approve_all(acting, edit tx, [find_pending(acting, edit tx, id)], no_fields)[0]
+}
+
+// Approves all of some requests for one core, or none. The transaction is serializable, so if
+// another curator approves a cut that this one should have seen, one of the two runs again. Refused
+// requests stay pending.
+fn approve_all(
+  acting: ActingCurator,
+  edit tx: Tx,
+  chosen: [Request],
+  no_fields: NoFields,
+) -> List<Request> {
+  // Only pending requests are cut, and only if they fit with the cuts that were found around them.
+  proved require every request in chosen { request.status == :pending }
   claim before cuts.record(_, _, recorded) {
-    recorded.status == :pending and any cuts.overlapping(_, _, core_id, interval) returned found {
-      core_id == recorded.core_id and interval == recorded.interval and fits(found, recorded)
+    recorded == chosen and any cuts.around(_, _, sought) returned found {
+      sought == chosen and every depth: Int { would_leave(found, chosen, depth) >= 5_000 }
     }
   }
 
   // A refusal names just the depths where less than half would be left, and there is one.
   claim before refusals.over_limit(named) {
-    any find_pending(_, _, _) returned asked {
-      any cuts.overlapping(_, _, core_id, interval) returned found {
-        core_id == asked.core_id
-          and interval == asked.interval
-          and is_shortfall(named, found, asked)
-      }
+    any cuts.around(_, _, sought) returned found {
+      sought == chosen and is_shortfall(named, found, chosen)
     }
   }
 
-  // That's the only way that a pending request is refused, short of a field being sent or a
-  // statement failing.
+  // That's the only way that they're refused, short of a statement failing.
   claim if fails {
-    refusals.over_limit called
-      or fields.refuse_any failed _
-      or find_pending failed _
-      or cuts.overlapping failed _
-      or decide failed _
+    refusals.over_limit called or cuts.around failed _ or decide failed _
   }
 
-  // The refusal is the failure that the route ends with, and it has written nothing.
+  // The refusal is the failure that this ends with, and it has written nothing.
   claim every refusals.over_limit(_) returned refusal {
     fails error.Error(e)
       and identical(e, refusal)
@@ -62,46 +81,29 @@ fn approve(
       and decide never called
   }
 
-  // Success means that the request with this id was cut, once, and was marked as approved.
-  claim before find_pending(_, _, sought) { sought == id and find_pending never called }
+  // Success means that they were cut, once, and were marked as approved.
   claim if succeeds {
-    cuts.record.calls.size == 1 and any find_pending(_, _, _) returned asked {
-      cuts.record(request: asked) called
-        and decide(request: asked, status: Status.approved) returned _
-    }
+    cuts.record.calls.size == 1 and decide(chosen: chosen, status: Status.approved) returned _
   }
 
-  no_fields = fields.refuse_any(call, body)
-  request = find_pending(acting, edit tx, id)
-  nearby = cuts.overlapping(acting.curator, edit tx, request.core_id, request.interval)
-  wanted = Cut {
-    researcher_id: request.researcher_id,
-    interval: request.interval,
-    fraction: request.fraction,
-  }
-
-  stretches = limit.over_limit(nearby, wanted)
+  nearby = cuts.around(acting.curator, edit tx, chosen)
+  stretches = limit.over_limit(nearby, chosen.map(request => request.cut()))
   if not stretches.is_empty() { fail refusals.over_limit(stretches) }
 
-  cuts.record(acting, edit tx, request)
-  decide(acting, edit tx, request, :approved, no_fields)
+  cuts.record(acting, edit tx, chosen)
+  decide(acting, edit tx, chosen, :approved, no_fields)
 }
 
-// At each depth that's asked for, the request and the cuts leave at least half of 10,000 units.
-spec fn fits(made: [Cut], request: Request) -> Bool {
-  every depth in request.interval.top_mm..request.interval.bottom_mm {
-    limit.archived(made, depth) - request.fraction.units >= 5_000
-  }
+// What the cuts and the requests would leave at a depth, out of 10,000 units.
+spec fn would_leave(made: [Cut], chosen: [Request], depth: Int) -> Int {
+  limit.archived(made, depth) - chosen.sum(request => {
+    if limit.has_depth(request.interval, depth) { request.fraction.units } else { 0 }
+  })
 }
 
-spec fn would_leave(made: [Cut], request: Request, depth: Int) -> Int {
-  limit.archived(made, depth)
-    - if limit.has_depth(request.interval, depth) { request.fraction.units } else { 0 }
-}
-
-spec fn is_shortfall(stretches: [Interval], made: [Cut], request: Request) -> Bool {
+spec fn is_shortfall(stretches: [Interval], made: [Cut], chosen: [Request]) -> Bool {
   not stretches.is_empty() and limit.are_apart(stretches) and every depth: Int {
-    limit.names(stretches, depth) == (would_leave(made, request, depth) < 5_000)
+    limit.names(stretches, depth) == (would_leave(made, chosen, depth) < 5_000)
   }
 }
 
@@ -113,11 +115,12 @@ fn decline(
   body: http.Body,
 ) -> Request {
   claim before decide(_, _, decided, status, _) {
-    status == :declined and find_pending(id: id) returned decided
+    status == :declined
+      and any find_pending(_, _, sought) returned asked { sought == id and decided == [asked] }
   }
 
   no_fields = fields.refuse_any(call, body)
-  decide(acting, edit tx, find_pending(acting, edit tx, id), :declined, no_fields)
+  decide(acting, edit tx, [find_pending(acting, edit tx, id)], :declined, no_fields)[0]
 }
 
 fn find_pending(acting: ActingCurator, edit tx: Tx, id: Int) -> Request {
@@ -144,21 +147,26 @@ fn find_pending(acting: ActingCurator, edit tx: Tx, id: Int) -> Request {
 fn decide(
   acting: ActingCurator,
   edit tx: Tx,
-  request: Request,
+  chosen: [Request],
   status: Status,
   _: NoFields,
-) -> Request {
+) -> List<Request> {
   claim if succeeds {
-    any Tx.execute_one<Request>(_, _) returned saved { saved == result }
+    result.size == chosen.size
+      and any Tx.execute_all<Request>(_, _) returned saved { saved == result }
   }
 
   claim if fails {
-    Tx.execute_one<Request> failed _ or Tx.execute_one<Request> returned none
+    Tx.execute_all<Request> failed _
+      or any Tx.execute_all<Request>(_, _) returned saved { saved.size != chosen.size }
   }
 
-  row.required(tx.execute_one<Request>("""
+  ids = chosen.map(request => request.id.value)
+  saved = tx.execute_all<Request>("""
     update {access.requests_to_decide(acting)}
     set status = {status}, decided_by = {access.account_id(acting)}, decided_at = now()
-    where id = {request.id} returning *
-    """))
+    where id = any({ids}) returning *
+    """)
+  if saved.size != chosen.size { fail error.new(500, "a request that was found has gone") }
+  saved
 }

@@ -35,10 +35,10 @@ pub spec fn are_apart(stretches: [Interval]) -> Bool {
 
 const half = 5_000
 
-// Returns the stretches where making the cut `wanted` too would take more than half.
-pub fn over_limit(cuts: [Cut], wanted: Cut) -> List<Interval> {
+// Returns the stretches where making all of the cuts `wanted` too would take more than half.
+pub fn over_limit(cuts: [Cut], wanted: [Cut]) -> List<Interval> {
   claim every depth: Int {
-    names(result, depth) == (taken(cuts + [wanted], depth) > 5_000)
+    names(result, depth) == (taken(cuts + wanted, depth) > 5_000)
   }
 
   claim are_apart(result)
@@ -46,12 +46,12 @@ pub fn over_limit(cuts: [Cut], wanted: Cut) -> List<Interval> {
   // If nothing is named, what stays in the archive is at least as much as has left it.
   claim if result.is_empty() {
     every depth: Int {
-      archived(cuts + [wanted], depth) >= taken(cuts + [wanted], depth)
+      archived(cuts + wanted, depth) >= taken(cuts + wanted, depth)
     }
   }
 
   var all = copy cuts
-  all.push(wanted)
+  all.extend(wanted)
   stretches_taking(all, half + 1)
 }
 

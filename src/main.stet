@@ -20,7 +20,7 @@ import ./reports
 import ./requests
 
 // A cut is only recorded by an approval, which claims that it has checked the limit.
-claim never uses cuts.record except [decisions.approve]
+claim never uses cuts.record except [decisions.approve_all]
 
 fn add_routes(edit router: http.Router<Login>) {
   accounts.add_routes(edit router)

@@ -15,3 +15,8 @@ pub type Fraction = Decimal(4) where 0 < it <= 0.5
 pub fn Interval.contains(self, other: Interval) -> Bool {
   @top_mm <= other.top_mm and other.bottom_mm <= @bottom_mm
 }
+
+// Returns the shortest interval that contains both.
+pub fn Interval.stretched_over(self, other: Interval) -> Interval {
+  Interval { top_mm: min(@top_mm, other.top_mm), bottom_mm: max(@bottom_mm, other.bottom_mm) }
+}

@@ -10,6 +10,7 @@ import server/verbs { Verbs }
 import ./access { Login, Requests, Researcher }
 import ./cores
 import ./fields { Paging, Remark }
+import ./limit { Cut }
 import ./measures { Fraction, Interval }
 
 pub fn add_routes(edit router: http.Router<Login>) {
@@ -33,6 +34,11 @@ pub data Request is Json, Row {
   status: Status,
   decided_by: Int?,
   decided_at: Moment?,
+}
+
+// The cut that approving it would make.
+pub fn Request.cut(self) -> Cut {
+  Cut { researcher_id: @researcher_id, interval: @interval, fraction: @fraction }
 }
 
 // This keeps one researcher from filling the database before any curator has had a say.
