@@ -26,14 +26,14 @@ pub Role is Row
 pub type Login { account_id: Int, token_hash: [u8; 32]? }
 
 // A researcher who is making a request. Curators aren't let in, so nobody can decide their own.
-pub check Researcher { owner: auth.Owner }
+pub check Researcher { pub id: Int, owner: auth.Owner }
 
 pub Researcher is verbs.Caller<Login> {
   checks = ["researcher", "token held"]
   fn admit(take by: SignedIn<Login>, _given: (), edit tx: Tx) -> Researcher {
     if by.role != Int(Role.researcher) { fail error.forbidden("only researchers request samples") }
     hold_token(edit tx, by.id)
-    Researcher { owner: by.owner() }
+    Researcher { id: by.id.account_id, owner: by.owner() }
   }
 }
 
@@ -155,7 +155,7 @@ pub type Requests {}
 Requests is tables.OfMember {
   name = "sample_request"
   member_column = "researcher_id"
-  fixed = ["researcher_id", "core_id", "top_mm", "bottom_mm", "fraction"]
+  fixed = ["researcher_id", "core_id", "top_mm", "bottom_mm", "fraction", "series_id"]
 }
 
 pub Requests is row_ids.Table {
@@ -180,6 +180,23 @@ pub fn visible_requests(user: MaybeStaff<Login>) -> sql.Rows<Requests> {
 // package.stet lets only decisions.stet call this.
 pub fn requests_to_decide(acting: ActingCurator) -> sql.Writable<Requests, sql.Everyone> {
   Requests.whole().for_staff(acting.curator)
+}
+
+pub type SeriesTable {}
+
+SeriesTable is tables.OfMember {
+  name = "series"
+  member_column = "researcher_id"
+  fixed = ["researcher_id", "core_id"]
+}
+
+pub SeriesTable is row_ids.Table {
+  Key = Int
+  fn column() -> row_ids.Column { SeriesTable.whole().ids_in("id") }
+}
+
+pub fn own_series(researcher: Researcher) -> sql.Writable<SeriesTable> {
+  SeriesTable.writable(researcher.owner)
 }
 
 pub type Cuts {}

@@ -244,5 +244,46 @@ pub Migrations is db.Schema {
     ),
     db_rules.on_update("taken_name_never_changes", "taken_name", "false"),
     db_rules.on_delete("taken_name_is_never_freed", "taken_name", "false"),
+    // A series' samples are ordinary requests, and its counts are worked out from those.
+    db.step(
+      "create_series",
+      """
+        create table series (
+          id bigserial primary key,
+          researcher_id bigint not null references account,
+          core_id bigint not null references core,
+          purpose text not null,
+          requested_at timestamptz not null default now(),
+          constraint series_as_asked unique (researcher_id, id, core_id));
+        create index series_by_core on series (core_id, id)
+        """,
+    ),
+    db.step(
+      "add_series_id",
+      """
+        alter table sample_request
+          add column series_id bigint,
+          add constraint sample_is_of_its_series foreign key (researcher_id, series_id, core_id)
+            references series (researcher_id, id, core_id) not valid
+        """,
+    ),
+    db.step(
+      "check_sample_is_of_its_series",
+      "alter table sample_request validate constraint sample_is_of_its_series",
+    ),
+    db.step(
+      "index_request_by_series",
+      """
+        create index concurrently if not exists request_by_series on sample_request (series_id, id)
+        where series_id is not null
+        """,
+    ),
+    db_rules.on_update("series_never_changes", "series", "false"),
+    db_rules.on_delete("series_is_never_lost", "series", "false"),
+    db_rules.on_update(
+      "request_stays_in_its_series",
+      "sample_request",
+      "new.series_id is not distinct from old.series_id",
+    ),
   ]
 }

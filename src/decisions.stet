@@ -36,7 +36,7 @@ fn approve(
     fields.refuse_any failed _ or find_pending failed _ or approve_all failed _
   }
 
-  claim every refusals.over_limit(_) returned refusal {
+  claim every refusals.over_limit(_, _) returned refusal {
     fails error.Error(e) and identical(e, refusal)
   }
 
@@ -62,8 +62,8 @@ fn approve_all(
   }
 
   // A refusal names just the depths where less than half would be left, and there is one.
-  claim before refusals.over_limit(named) {
-    any cuts.around(_, _, sought) returned found {
+  claim before refusals.over_limit(status, named) {
+    status == 409 and any cuts.around(_, _, sought) returned found {
       sought == chosen and is_shortfall(named, found, chosen)
     }
   }
@@ -74,7 +74,7 @@ fn approve_all(
   }
 
   // The refusal is the failure that this ends with, and it has written nothing.
-  claim every refusals.over_limit(_) returned refusal {
+  claim every refusals.over_limit(_, _) returned refusal {
     fails error.Error(e)
       and identical(e, refusal)
       and cuts.record never called
@@ -88,7 +88,7 @@ fn approve_all(
 
   nearby = cuts.around(acting.curator, edit tx, chosen)
   stretches = limit.over_limit(nearby, chosen.map(request => request.cut()))
-  if not stretches.is_empty() { fail refusals.over_limit(stretches) }
+  if not stretches.is_empty() { fail refusals.over_limit(409, stretches) }
 
   cuts.record(acting, edit tx, chosen)
   decide(acting, edit tx, chosen, :approved, no_fields)

@@ -46,6 +46,11 @@ pub fn record_core(client: TestClient, name: Str, top_mm: Int, bottom_mm: Int) -
 // Adds a core that runs from 0 to 10 m, and returns its id.
 pub fn add_core(name: Str = "KTB-1") -> Int { record_core(admin(), name, 0, 10_000).int_at("id") }
 
+fn sample_fields(top_mm: Int, bottom_mm: Int, fraction: Str) -> json.Writer {
+  number = json.parse(fraction).root().tree() catch _ { panic("a fraction is a JSON number") }
+  json.object().object("interval", interval(top_mm, bottom_mm)).put("fraction", number)
+}
+
 pub fn ask(
   client: TestClient,
   core_id: Int,
@@ -54,11 +59,8 @@ pub fn ask(
   fraction: Str,
   purpose: Str? = none,
 ) -> Reply {
-  number = json.parse(fraction).root().tree() catch _ { panic("a fraction is a JSON number") }
-  body = json.object()
+  body = sample_fields(top_mm, bottom_mm, fraction)
     .int("core_id", core_id)
-    .object("interval", interval(top_mm, bottom_mm))
-    .put("fraction", number)
     .text("purpose", purpose else "thin sections for {client.name}")
   client.post("/requests", body.finish())
 }
@@ -76,4 +78,31 @@ pub fn sample(
   fraction: Str,
 ) -> Reply {
   approve(admin(), ask(client, core_id, top_mm, bottom_mm, fraction).int_at("id"))
+}
+
+// A sample's top, bottom and fraction.
+pub type Sample = (Int, Int, Text)
+
+pub fn ask_series(
+  client: TestClient,
+  core_id: Int,
+  samples: [Sample],
+  purpose: Str? = none,
+) -> Reply {
+  listed = samples.map(((top, bottom, fraction)) => sample_fields(top, bottom, fraction).finish())
+  words = json.quote(purpose else "pollen for {client.name}")
+  client.post(
+    "/series",
+    "\{\"core_id\":{core_id},\"purpose\":{words},\"samples\":[{listed.join(",")}]\}",
+  )
+}
+
+// Returns `count` samples, each 10 mm long, that lie end to end.
+pub fn end_to_end(count: Int, fraction: Str, from: Int = 0) -> List<Sample> {
+  List.filled_by(count, i => (from + 10 * i, from + 10 * i + 10, "{fraction}"))
+}
+
+// Returns the ids in a page of a list.
+pub fn ids_in(page: Reply) -> List<Int> {
+  List.filled_by(page.int_at("items.size"), i => page.int_at("items.{i}.id"))
 }

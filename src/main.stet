@@ -18,6 +18,7 @@ import ./decisions
 import ./refusals
 import ./reports
 import ./requests
+import ./series
 
 // A cut is only recorded by an approval, which claims that it has checked the limit.
 claim never uses cuts.record except [decisions.approve_all]
@@ -26,6 +27,7 @@ fn add_routes(edit router: http.Router<Login>) {
   accounts.add_routes(edit router)
   cores.add_routes(edit router)
   requests.add_routes(edit router)
+  series.add_routes(edit router)
   decisions.add_routes(edit router)
   reports.add_routes(edit router)
   router.health("/healthz", () => true)

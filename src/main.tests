@@ -11,8 +11,8 @@ import server/scenarios {
 import server/test_db
 import server/two_worlds
 import ./desk {
-  add_core, add_curator, add_researcher, admin, approve, ask, decline, record_core, register,
-  sample, sign_in, with_token,
+  Sample, add_core, add_curator, add_researcher, admin, approve, ask, ask_series, decline,
+  end_to_end, ids_in, record_core, register, sample, sign_in, with_token,
 }
 
 with scenarios
@@ -695,6 +695,122 @@ test "whatever fails, one of two rival approvals is saved, and its curator's ret
   })
 }
 
+// ## Asking for a series
+
+fn add_9m_core() -> Int { record_core(admin(), "KTB-1", 0, 9000).int_at("id") }
+
+// How many of a series' samples are pending, approved and declined.
+fn counts(reply: Reply) -> (Int, Int, Int) {
+  (reply.int_at("pending"), reply.int_at("approved"), reply.int_at("declined"))
+}
+
+fn intervals_at(reply: Reply, path: Str) -> List<(Int, Int)> {
+  List.filled_by(reply.int_at("{path}.size"), i => interval_at(reply, "{path}.{i}"))
+}
+
+fn is_refused(reply: Reply, status: Int, code: Str) -> Bool {
+  reply.status() == status and reply.text_at("code") == code
+}
+
+const pollen: List<Sample> = [(2000, 2020, "0.25"), (1000, 1020, "0.25"), (3000, 3020, "0.5")]
+
+test "each sample of a series is a pending request, in the order sent" {
+  with_server(() => {
+    (ann, core) = (add_researcher("Ann"), add_9m_core())
+    expect not ask(ann, core, 0, 10, "0.1").contains("series_id")
+
+    asked = ask_series(ann, core, pollen, "pollen")
+    expect asked.status() == 201
+    expect asked.body
+      == `{"id":1,"researcher_id":2,"core_id":1,"purpose":"pollen","requested_at":`
+        + asked.json_at("requested_at")
+        + `,"pending":3,"approved":0,"declined":0}`
+
+    listed = ann.get("/requests?series_id=1")
+    expect ids_in(listed) == [2, 3, 4]
+    for i, (top, bottom, fraction) in pollen {
+      expect interval_at(listed, "items.{i}.interval") == (top, bottom)
+      expect listed.json_at("items.{i}.fraction") == fraction.pad_end(6, '0')
+      expect listed.text_at("items.{i}.purpose") == "pollen"
+      expect listed.text_at("items.{i}.status") == "pending"
+      expect listed.int_at("items.{i}.series_id") == 1
+    }
+
+    expect ann.post("/series", good_series).text_at("purpose") == ""
+    expect ask_series(add_curator("Cy"), core, pollen).status() == 403
+  })
+}
+
+test "a series has 1 to 500 samples, and is refused whole if one would be" {
+  with_server(() => {
+    (ann, core) = (add_researcher("Ann"), add_9m_core())
+    at_first = everything_saved()
+    for size in [0, 501] {
+      expect ask_series(ann, core, end_to_end(size, "0.1")).status() == 400
+    }
+
+    outside = ask_series(ann, core, [(0, 10, "0.1"), (8990, 9010, "0.1"), (9010, 9020, "0.1")])
+    expect is_refused(outside, 400, "outside_core")
+    expect outside.text_at("error") == "samples[1]: the core only runs from 0 to 9000 mm"
+
+    bad_samples: List<Sample> = [(5, 5, "0.1"), (-1, 5, "0.1"), (20, 30, "0"), (20, 30, "0.5001")]
+    for bad in bad_samples {
+      refused = ask_series(ann, core, [(10, 20, "0.1"), bad])
+      expect refused.status() == 400 and not refused.contains(`"code"`)
+      expect refused.text_at("error").starts_with("samples[1].")
+    }
+
+    expect ask_series(ann, core + 1, pollen).status() == 404
+    expect ask_series(ann, core, pollen, "é".repeat(2_001)).status() == 400
+    expect everything_saved() == at_first
+
+    upward = end_to_end(500, "0.5").reversed()
+    expect counts(ask_series(ann, core, upward)) == (500, 0, 0)
+    expect test_db.rows("select top_mm from sample_request order by id").map(row => row[0])
+      == upward.map(((top, _, _)) => some("{top}"))
+  })
+}
+
+test "a series' samples may overlap, unless they alone would take more than half" {
+  with_server(() => {
+    (ann, core) = (add_researcher("Ann"), add_9m_core())
+    expect sample(add_researcher("Bo"), core, 0, 9000, "0.5").status() == 200
+    at_first = everything_saved()
+
+    first_two: List<Sample> = [(100, 200, "0.25"), (150, 250, "0.25")]
+    refused = ask_series(ann, core, first_two + [(180, 300, "0.125")])
+    expect is_refused(refused, 400, "over_limit")
+    expect intervals_at(refused, "stretches") == [(180, 200)]
+    expect everything_saved() == at_first
+
+    expect ask_series(ann, core, first_two + [(200, 300, "0.125")]).status() == 201
+  })
+}
+
+test "each sample counts towards the 10,000 pending" {
+  with_backlog(() => {
+    (ann, core) = (sign_in("Ann", 2), add_core("KTB-2"))
+    expect decline(admin(), 1).status() == 200
+
+    expect is_refused(ask_series(ann, core, end_to_end(3, "0.1")), 409, "too_many_pending")
+    expect test_db.rows("select id from series").is_empty()
+    expect ids_in(ann.get("/requests?core_id={core}")).is_empty()
+
+    expect ask_series(ann, core, end_to_end(2, "0.1")).status() == 201
+    expect is_refused(ask(ann, core, 0, 10, "0.1"), 409, "too_many_pending")
+  })
+}
+
+test "series that are sent at once can't pass the 10,000 between them" {
+  with_backlog(() => {
+    (ann, core) = (sign_in("Ann", 2), add_core("KTB-2"))
+    for id in [1, 2] { expect decline(admin(), id).status() == 200 }
+
+    replies = tasks.map_index(3, _ => ask_series(ann, core, end_to_end(2, "0.1")))
+    expect count(replies, 201) == 1 and count(replies, 409) == 2
+  })
+}
+
 // ## Shutting someone out
 
 type Write = ask | approve | decline | record_core
@@ -784,6 +900,10 @@ test "a token's replacement waits for the writes that have begun, and later ones
 // ## Writes that are too large
 
 const good_request: Str = `{"core_id":1,"interval":{"top_mm":0,"bottom_mm":10},"fraction":0.1}`
+
+const good_series: Str =
+  `{"core_id":1,"samples":[{"interval":{"top_mm":0,"bottom_mm":10},"fraction":0.1}]}`
+
 const good_core: Str = `{"name":"KTB-2","interval":{"top_mm":0,"bottom_mm":10}}`
 
 test "a body of 65,537 bytes gets 413, and one of 65,536 is read" {
@@ -808,6 +928,7 @@ test "a body of 65,537 bytes gets 413, and one of 65,536 is read" {
 // Each write, with a body that it accepts, and the names of those who may send it.
 const write_routes: List<(Text, Text, List<Text>)> = [
   ("/requests", good_request, ["Ann"]),
+  ("/series", good_series, ["Ann"]),
   ("/cores", good_core, ["Cy", "admin"]),
   ("/requests/1/approve", `{}`, ["Cy", "admin"]),
   ("/requests/1/decline", `{}`, ["Cy", "admin"]),
@@ -819,7 +940,7 @@ fn everything_saved() -> List<List<Text?>> {
   test_db.rows("""
     select account::text from account union all select core::text from core
     union all select sample_request::text from sample_request union all select cut::text from cut
-    order by 1
+    union all select series::text from series order by 1
     """)
 }
 
@@ -973,6 +1094,32 @@ test "the database keeps a pending request as it was asked for" {
   })
 }
 
+test "the database keeps a series as it was asked for, with its own researcher's samples of its core" {
+  with_server(() => {
+    (ann, core) = (add_researcher("Ann"), add_core())
+    _ = (add_researcher("Bo"), add_core("KTB-2"))
+    _ = (ask(ann, core, 0, 10, "0.1"), ask_series(ann, core, pollen))
+
+    expect refusing_rule("update series set purpose = ''") == "series_never_changes"
+    expect refusing_rule("""
+      with gone as (delete from series returning *)
+      insert into series select id, researcher_id, core_id, '' from gone
+      """)
+      == "series_is_never_lost"
+    expect refusing_rule("update sample_request set series_id = 1") == "request_stays_in_its_series"
+    expect refusing_rule("update sample_request set series_id = null")
+      == "request_stays_in_its_series"
+    for (researcher_id, core_id) in [(3, 1), (2, 2)] {
+      expect refusing_rule("""
+        insert into sample_request (
+          series_id, researcher_id, core_id, top_mm, bottom_mm, fraction, purpose)
+        values (1, {researcher_id}, {core_id}, 0, 10, 0.1, '')
+        """)
+        == "sample_is_of_its_series"
+    }
+  })
+}
+
 // Adds a request on core 1 with no check at all.
 fn force_request(researcher_id: Int, top_mm: Int, bottom_mm: Int) -> sql.Statement {
   """
@@ -1107,6 +1254,7 @@ fn set_up_researcher(name: Str) -> Customer {
   _ = approve(curator, ids[2])
   _ = approve(curator, ids[3])
   _ = decline(curator, ids[4])
+  _ = ask_series(researcher, core, [(50, 55, "0.5"), (55, 60, "0.5")])
   _ = researcher.get("/requests?after={researcher.get("/requests?limit=1").text_at("next")}")
 
   Customer {
@@ -1137,6 +1285,7 @@ test "each route keeps researchers apart, and out of the curators' work" {
     :shared("GET /cores"),
     :shared("GET /cores/:id"),
     :shared_input("POST /requests", "core_id"),
+    :shared_input("POST /series", "core_id"),
   ])
 }
 

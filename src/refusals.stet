@@ -1,4 +1,4 @@
-// The error for an approval that would go over the limit, and the reply that every error gets.
+// The error for samples that would go over the limit, and the reply that every error gets.
 import error
 import json { Json }
 import server/http
@@ -6,10 +6,13 @@ import ./measures { Interval }
 
 const attachment_name: Str = "stretches"
 
+// It's 400 for a series that could never be approved, and 409 for an approval that doesn't fit.
+pub type Status = u16 where it is 400 | 409
+
 // The message names the first stretch, and the reply lists them all.
-pub fn over_limit(stretches: [Interval]) -> error.Error {
+pub fn over_limit(status: Status, stretches: [Interval]) -> error.Error {
   require not stretches.is_empty()
-  claim result.status == 409
+  claim result.status == status
   claim result.attachments().size == 1
   claim result.attachments()[0].0 == attachment_name
   claim json.spells(result.attachments()[0].1, copy stretches)
@@ -21,7 +24,8 @@ pub fn over_limit(stretches: [Interval]) -> error.Error {
     ", and in {stretches.size - 1} more below that"
   }
 
-  refusal = error.conflict(
+  refusal = error.new(
+    status,
     "less than half would stay archived in the stretch from {first.top_mm} to {first.bottom_mm} mm{others}",
     code: "over_limit",
   )
@@ -52,13 +56,14 @@ pub fn reply(request: http.Request, e: error.Error) -> http.Response {
   }))
 }
 
-// The client gets a 409 that lists the very stretches that the refusal was made from. This is only
+// The client gets the very status and stretches that the refusal was made from. This is only
 // here to be proved.
-pub fn reply_lists_stretches(request: http.Request, stretches: [Interval]) -> Bool fails nothing {
+pub fn reply_lists_stretches(request: http.Request, status: Status, stretches: [Interval]) -> Bool
+    fails nothing {
   require not stretches.is_empty()
   claim result
 
-  response = reply(request, over_limit(stretches))
+  response = reply(request, over_limit(status, stretches))
   sent = json.try_decode<OverLimit>(response.bytes()?.utf8() else return false) else return false
-  response.status == 409 and sent.code == "over_limit" and sent.stretches == stretches
+  response.status == status and sent.code == "over_limit" and sent.stretches == stretches
 }

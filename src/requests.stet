@@ -7,7 +7,7 @@ import server/http { Created, MaybeStaff }
 import server/row
 import server/row_ids { Id }
 import server/verbs { Verbs }
-import ./access { Login, Requests, Researcher }
+import ./access { Core, Login, Requests, Researcher }
 import ./cores
 import ./fields { Paging, Remark }
 import ./limit { Cut }
@@ -34,6 +34,7 @@ pub data Request is Json, Row {
   status: Status,
   decided_by: Int?,
   decided_at: Moment?,
+  series_id: Int?,
 }
 
 // The cut that approving it would make.
@@ -54,31 +55,47 @@ data NewRequest is Json {
 // The core's cuts aren't consulted, since the answer would tell of other researchers' requests.
 fn add_request(researcher: Researcher, edit tx: Tx, new: NewRequest) -> Created<Request> {
   core = cores.find(edit tx, new.core_id)
-  if not core.interval.contains(new.interval) {
-    fail error.bad_request(
-      "the core only runs from {core.interval.top_mm} to {core.interval.bottom_mm} mm",
-      code: "outside_core",
-    )
-  }
-
-  own = access.own_requests(researcher)
-  pending = row.required(tx.one<Int>("select count(*) from {own} where status = 'pending'"))
-  if pending >= max_pending {
-    fail error.conflict("you already have {max_pending} requests pending", code: "too_many_pending")
-  }
+  check_inside(core, new.interval)
+  check_room(researcher, edit tx, 1)
 
   Created(row.required(tx.execute_one<Request>("""
-    insert into {own} (core_id, top_mm, bottom_mm, fraction, purpose)
+    insert into {access.own_requests(researcher)} (core_id, top_mm, bottom_mm, fraction, purpose)
     values ({core.id}, {new.interval.top_mm}, {new.interval.bottom_mm}, {new.fraction}, {new.purpose})
     returning *
     """)))
 }
 
-data Filter is http.Query { core_id: Int? = none, status: Status? = none }
+// The error's message begins with `place`.
+pub fn check_inside(core: Core, interval: Interval, place: error.Sentence = "") {
+  if not core.interval.contains(interval) {
+    fail error.bad_request(
+      "{place}the core only runs from {core.interval.top_mm} to {core.interval.bottom_mm} mm",
+      code: "outside_core",
+    )
+  }
+}
+
+// Fails unless the researcher may have `more` requests pending than they do.
+pub fn check_room(researcher: Researcher, edit tx: Tx, more: Int) {
+  own = access.own_requests(researcher)
+  pending = row.required(tx.one<Int>("select count(*) from {own} where status = 'pending'"))
+  if pending + more <= max_pending { return }
+
+  reason: error.Sentence = if pending >= max_pending {
+    "you already have {max_pending} requests pending"
+  } else {
+    "you may have {max_pending} requests pending, and already have {pending}"
+  }
+
+  fail error.conflict(reason, code: "too_many_pending")
+}
+
+data Filter is http.Query { core_id: Int? = none, series_id: Int? = none, status: Status? = none }
 
 fn list_requests(user: MaybeStaff<Login>, filter: Filter, paging: Paging) -> Page<Request> {
   var rows = access.visible_requests(user)
   if filter.core_id is some(core_id) { rows = rows.where("core_id = {core_id}") }
+  if filter.series_id is some(series_id) { rows = rows.where("series_id = {series_id}") }
   if filter.status is some(status) { rows = rows.where("status = {status}") }
   db.page<Request>(rows, "id", paging.page())
 }

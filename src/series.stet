@@ -1,0 +1,77 @@
+// Researchers ask for a series of samples down one core. Each sample is an ordinary request.
+import json { Json }
+import sql { Row }
+import server/db { Tx }
+import server/http { Created }
+import server/row
+import server/row_ids { Id }
+import server/verbs { Verbs }
+import ./access { Login, Researcher, SeriesTable }
+import ./cores
+import ./fields { Remark }
+import ./limit { Cut }
+import ./measures { Fraction, Interval }
+import ./refusals
+import ./requests
+
+pub fn add_routes(edit router: http.Router<Login>) { router.change("POST /series", add_series) }
+
+// The last three fields count its samples.
+pub data Series is Json, Row {
+  id: Id<SeriesTable>,
+  researcher_id: Int,
+  core_id: Int,
+  purpose: Text,
+  requested_at: Moment,
+  pending: Int,
+  approved: Int,
+  declined: Int,
+}
+
+data NewSample is Json { interval: Interval, fraction: Fraction }
+type NewSamples = List<NewSample> where 1 <= it.size <= 500, "must have 1 to 500 samples"
+data NewSeries is Json { core_id: Int, purpose: Remark = "", samples: NewSamples }
+
+data SampleRow is Row {
+  series_id: Int,
+  core_id: Int,
+  interval: Interval,
+  fraction: Fraction,
+  purpose: Text,
+}
+
+// As with a request, the core's cuts aren't consulted.
+fn add_series(researcher: Researcher, edit tx: Tx, new: NewSeries) -> Created<Series> {
+  core = cores.find(edit tx, new.core_id)
+  for i, sample in new.samples {
+    requests.check_inside(core, sample.interval, "samples[{i}]: ")
+  }
+
+  stretches = limit.over_limit([], new.samples.map(sample => Cut {
+    researcher_id: researcher.id,
+    interval: sample.interval,
+    fraction: sample.fraction,
+  }))
+
+  if not stretches.is_empty() { fail refusals.over_limit(400, stretches) }
+  requests.check_room(researcher, edit tx, new.samples.size)
+
+  added = row.required(tx.execute_one<Series>("""
+    insert into {access.own_series(researcher)} (core_id, purpose) values ({core.id}, {new.purpose})
+    returning *, {new.samples.size}::bigint as pending, 0 as approved, 0 as declined
+    """))
+
+  // Rows are inserted in order, so their ids rise as the samples were sent.
+  _ = tx.insert_all(
+    access.own_requests(researcher),
+    new.samples.map(sample => SampleRow {
+      series_id: added.id.value,
+      core_id: added.core_id,
+      interval: sample.interval,
+      fraction: sample.fraction,
+      purpose: new.purpose,
+    }),
+  )
+
+  Created(added)
+}
