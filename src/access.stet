@@ -199,6 +199,15 @@ pub fn own_series(researcher: Researcher) -> sql.Writable<SeriesTable> {
   SeriesTable.writable(researcher.owner)
 }
 
+pub fn all_series(curator: Curator) -> sql.Rows<SeriesTable> {
+  SeriesTable.whole().for_staff(curator).read_only()
+}
+
+pub fn visible_series(user: MaybeStaff<Login>) -> sql.Rows<SeriesTable> {
+  if user.staff is some(curator) { return all_series(curator) }
+  SeriesTable.readable(user.caller.owner())
+}
+
 pub type Cuts {}
 
 Cuts is tables.OfMember {

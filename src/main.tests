@@ -811,6 +811,57 @@ test "series that are sent at once can't pass the 10,000 between them" {
   })
 }
 
+// ## Following a series
+
+test "series are listed in pages, by core, and by what has become of their samples" {
+  with_server(() => {
+    (ann, bo, cy) = (add_researcher("Ann"), add_researcher("Bo"), add_curator("Cy"))
+    (core, other_core) = (add_core(), add_core("KTB-2"))
+    asked = ask_series(ann, core, pollen)
+    expect ann.get("/series/1").body == asked.body and cy.get("/series/1").body == asked.body
+    _ = (ask_series(bo, core, pollen[..1]), ask_series(ann, other_core, pollen))
+    _ = ask(ann, core, 0, 10, "0.1")
+
+    for id in [1, 2, 8] { expect approve(cy, id).status() == 200 }
+    for id in [3, 4] { expect decline(cy, id).status() == 200 }
+    shown = [1, 2, 3].map(id => cy.get("/series/{id}"))
+    expect shown.map(counts) == [(0, 2, 1), (0, 0, 1), (3, 0, 0)]
+    expect cy.get("/series").json_at("items") == "[{shown.map(reply => copy reply.body).join(",")}]"
+
+    lists: List<(Text, List<Int>)> = [
+      ("", [1, 2, 3]),
+      ("core_id={core}", [1, 2]),
+      ("status=pending", [3]),
+      ("status=approved", [1]),
+      ("status=declined", [1, 2]),
+      ("status=declined&core_id={other_core}", []),
+    ]
+    for (query, ids) in lists {
+      expect ids_in(cy.get("/series?{query}")) == ids
+      expect ids_in(ann.get("/series?{query}")) == ids.filter(id => id != 2)
+    }
+
+    expect cy.get("/series?status=approved").json_at("items.0") == shown[0].body
+    first = cy.get("/series?limit=2")
+    expect ids_in(first) == [1, 2]
+      and ids_in(cy.get("/series?after={first.text_at("next")}")) == [3]
+    expect cy.get("/series?status=lost").status() == 400
+  })
+}
+
+test "a researcher sees only their own series" {
+  with_server(() => {
+    (ann, bo) = (add_researcher("Ann"), add_researcher("Bo"))
+    id = ask_series(ann, add_9m_core(), pollen).int_at("id")
+
+    hers = bo.get("/series/{id}")
+    expect hers.status() == 404 and hers.body == bo.get("/series/{id + 1}").body
+    for path in ["/series", "/requests?series_id={id}"] {
+      expect bo.get(path).body == `{"items":[]}` and anonymous().get(path).status() == 401
+    }
+  })
+}
+
 // ## Shutting someone out
 
 type Write = ask | approve | decline | record_core
@@ -1254,8 +1305,13 @@ fn set_up_researcher(name: Str) -> Customer {
   _ = approve(curator, ids[2])
   _ = approve(curator, ids[3])
   _ = decline(curator, ids[4])
-  _ = ask_series(researcher, core, [(50, 55, "0.5"), (55, 60, "0.5")])
-  _ = researcher.get("/requests?after={researcher.get("/requests?limit=1").text_at("next")}")
+  for top in [50, 60] {
+    _ = ask_series(researcher, core, [(top, top + 5, "0.5"), (70, 75, "0.25")])
+  }
+
+  for list in ["/requests", "/series"] {
+    _ = researcher.get("{list}?after={researcher.get("{list}?limit=1").text_at("next")}")
+  }
 
   Customer {
     people: [researcher],
@@ -1347,6 +1403,43 @@ test "nothing that Bo is sent depends on whether Ann has requests, or on their f
     }
 
     worlds.also_get(Fate.all.map(status => "/requests?core_id={core}&status={status}"))
+  })
+}
+
+// Asks for a series that would take all that may be cut, and has its first sample decided.
+fn ask_for_pair(client: TestClient, core: Int, fate: Fate) -> Reply {
+  id = ask_series(with_key(client), core, end_to_end(2, "0.5")).int_at("id")
+  first = client.get("/requests?series_id={id}").int_at("items.0.id")
+  match fate {
+    :pending => {}
+    :approved => _ = approve(admin(), first)
+    :declined => _ = decline(admin(), first)
+  }
+
+  client.get("/series/{id}")
+}
+
+test "nothing that Bo is sent depends on whether Ann has a series, or on its fate" {
+  set_time_limit(5m)
+  fate = each(Fate.all)
+  two_worlds.run(with_server, worlds => {
+    (ann, bo, core) = (add_researcher("Ann"), add_researcher("Bo"), add_core())
+    _ = ask_series(bo, core, end_to_end(2, "0.1"))
+    _ = worlds.secretly_either(
+      ann,
+      [bo, anonymous()],
+      () => ask_for_pair(ann, core, fate),
+      () => {
+        expect refusing_rule("select nextval('series_id_seq')") is none
+        skip_two_ids(ann)
+      },
+    )
+
+    // He tries her series, whose id is 2, her depths and her key.
+    _ = (bo.get("/series/2"), bo.get("/requests?series_id=2"), bo.get("/series?limit=1"))
+    _ = ask_series(with_key(bo), core, end_to_end(2, "0.5"))
+    _ = ask_series(bo, core, [(0, 20, "0.5"), (5, 10, "0.1")])
+    worlds.also_get(Fate.all.map(status => "/series?core_id={core}&status={status}"))
   })
 }
 

@@ -1,20 +1,25 @@
 // Researchers ask for a series of samples down one core. Each sample is an ordinary request.
+import error
 import json { Json }
 import sql { Row }
-import server/db { Tx }
-import server/http { Created }
+import server/db { Page, Tx }
+import server/http { Created, MaybeStaff }
 import server/row
 import server/row_ids { Id }
 import server/verbs { Verbs }
-import ./access { Login, Researcher, SeriesTable }
+import ./access { Login, Requests, Researcher, SeriesTable }
 import ./cores
-import ./fields { Remark }
+import ./fields { Paging, Remark }
 import ./limit { Cut }
 import ./measures { Fraction, Interval }
 import ./refusals
-import ./requests
+import ./requests { Status }
 
-pub fn add_routes(edit router: http.Router<Login>) { router.change("POST /series", add_series) }
+pub fn add_routes(edit router: http.Router<Login>) {
+  router.change("POST /series", add_series)
+  router.read("GET /series", list_series)
+  router.query("GET /series/:id", show_series)
+}
 
 // The last three fields count its samples.
 pub data Series is Json, Row {
@@ -74,4 +79,36 @@ fn add_series(researcher: Researcher, edit tx: Tx, new: NewSeries) -> Created<Se
   )
 
   Created(added)
+}
+
+fn with_counts(rows: sql.Rows<SeriesTable>, samples: sql.Rows<Requests>) -> sql.Rows<Series> {
+  """
+    select series.*, counts.* from {rows} cross join lateral (
+      select
+        count(*) filter (where status = 'pending') as pending,
+        count(*) filter (where status = 'approved') as approved,
+        count(*) filter (where status = 'declined') as declined
+      from {samples} where series_id = series.id) counts
+    """
+}
+
+data Filter is http.Query { core_id: Int? = none, status: Status? = none }
+
+fn list_series(user: MaybeStaff<Login>, filter: Filter, paging: Paging) -> Page<Series> {
+  samples = access.visible_requests(user)
+  var rows = access.visible_series(user)
+  if filter.core_id is some(core_id) { rows = rows.where("core_id = {core_id}") }
+  if filter.status is some(status) {
+    rows = rows.where(
+      "exists (select 1 from {samples} where series_id = series.id and status = {status})"
+    )
+  }
+
+  db.page<Series>(with_counts(rows, samples), "id", paging.page())
+}
+
+// Another researcher's series gets 404, as if it didn't exist.
+fn show_series(user: MaybeStaff<Login>, edit tx: Tx, id: Int) -> Series {
+  visible = with_counts(access.visible_series(user), access.visible_requests(user))
+  error.found(tx.find<Series>(visible, id))
 }
