@@ -1,20 +1,28 @@
-// Curators decide requests.
+// Curators decide requests, alone or as a series.
 import error
 import server/db { Tx }
 import server/http
 import server/verbs { Verbs }
 import ./access { ActingCurator, Login }
 import ./cuts
-import ./fields { NoFields }
+import ./fields { NoStrayFields }
 import ./limit { Cut }
 import ./measures { Interval }
 import ./refusals
 import ./requests { Request, Status }
+import ./series { Series }
 
 pub fn add_routes(edit router: http.Router<Login>) {
-  router.with(cuts.whole_core_options, group => group.change("POST /requests/:id/approve", approve))
+  router.with(cuts.whole_core_options, group => {
+    group.change("POST /requests/:id/approve", approve)
+    group.change("POST /series/:id/approve", approve_series)
+  })
+
   router.change("POST /requests/:id/decline", decline)
+  router.change("POST /series/:id/decline", decline_series)
 }
+
+// ## One request
 
 fn approve(
   acting: ActingCurator,
@@ -40,8 +48,174 @@ fn approve(
     fails error.Error(e) and identical(e, refusal)
   }
 
-  no_fields = fields.refuse_any(call, body)
-  approve_all(acting, edit tx, [find_pending(acting, edit tx, id)], no_fields)[0]
+  checked = fields.refuse_any(call, body)
+  approve_all(acting, edit tx, [find_pending(acting, edit tx, id)], checked)[0]
+}
+
+fn decline(
+  acting: ActingCurator,
+  edit tx: Tx,
+  id: Int,
+  call: http.Request,
+  body: http.Body,
+) -> Request {
+  claim before decide(_, _, decided, status, _) {
+    status == :declined
+      and any find_pending(_, _, sought) returned asked { sought == id and decided == [asked] }
+  }
+
+  checked = fields.refuse_any(call, body)
+  decide(acting, edit tx, [find_pending(acting, edit tx, id)], :declined, checked)[0]
+}
+
+fn find_pending(acting: ActingCurator, edit tx: Tx, id: Int) -> Request {
+  claim if succeeds { result.status == :pending }
+  claim if succeeds {
+    any Tx.find<Request>(_, _, _) returned found { found == result }
+  }
+
+  // It only turns away a request that's missing or decided.
+  claim if fails {
+    Tx.find<Request> failed _
+      or any Tx.find<Request>(_, _, _) returned found { found?.status != Status.pending }
+  }
+
+  request = error.found(tx.find<Request>(access.requests_to_decide(acting), id))
+  if request.status != :pending {
+    fail already_decided("the request was already {request.status}")
+  }
+
+  request
+}
+
+// ## A series
+
+fn approve_series(
+  acting: ActingCurator,
+  edit tx: Tx,
+  id: Int,
+  call: http.Request,
+  body: http.Body,
+) -> Series {
+  // Success means that the samples that were chosen from this series were approved together.
+  claim before approve_all(_, _, approved, _) {
+    approve_all never called and any fields.read_choice(_, _) returned choice {
+      any find_chosen(_, _, sought, only) returned chosen {
+        sought == id and only == choice.0 and approved == chosen
+      }
+    }
+  }
+
+  claim if succeeds { approve_all returned _ }
+
+  // They're only refused for the call's fields, by find_chosen, or by approve_all and with its
+  // failure, short of the reply not being read.
+  claim if fails {
+    fields.read_choice failed _
+      or find_chosen failed _
+      or approve_all failed _
+      or series.find failed _
+  }
+
+  claim every refusals.over_limit(_, _) returned refusal {
+    fails error.Error(e) and identical(e, refusal)
+  }
+
+  (only, checked) = fields.read_choice(call, body)
+  _ = approve_all(acting, edit tx, find_chosen(acting, edit tx, id, only), checked)
+  series.find(acting.curator, edit tx, id)
+}
+
+fn decline_series(
+  acting: ActingCurator,
+  edit tx: Tx,
+  id: Int,
+  call: http.Request,
+  body: http.Body,
+) -> Series {
+  claim before decide(_, _, decided, status, _) {
+    status == :declined and any fields.read_choice(_, _) returned choice {
+      any find_chosen(_, _, sought, only) returned chosen {
+        sought == id and only == choice.0 and decided == chosen
+      }
+    }
+  }
+
+  claim if succeeds { decide returned _ }
+
+  (only, checked) = fields.read_choice(call, body)
+  _ = decide(acting, edit tx, find_chosen(acting, edit tx, id, only), :declined, checked)
+  series.find(acting.curator, edit tx, id)
+}
+
+fn find_chosen(acting: ActingCurator, edit tx: Tx, id: Int, only: List<Int>?) -> List<Request> {
+  claim if succeeds {
+    any series.samples(_, _, sought) returned samples {
+      sought == id and choose(samples: samples, only: only) returned result
+    }
+  } else {
+    series.samples failed _ or choose failed _
+  }
+
+  choose(series.samples(acting.curator, edit tx, id), only)
+}
+
+// Returns the samples that `only` names, or without it those that are pending.
+fn choose(samples: [Request], only: List<Int>?) -> List<Request> {
+  // There's something to decide, and nothing is decided again.
+  claim if succeeds {
+    not result.is_empty() and every request in result { request.status == :pending }
+  }
+
+  // No sample is decided unless it was meant, and none that was meant is left out.
+  claim if succeeds { result == samples.filter(sample => is_meant(sample, only)) }
+  claim if succeeds and only is some(ids) {
+    every id in ids {
+      any request in result { request.id.value == id }
+    }
+  }
+
+  // It only refuses an id from elsewhere, a sample that's decided, or having nothing to decide.
+  claim if fails {
+    (only is some(ids) and any id in ids {
+      every sample in samples { sample.id.value != id }
+    })
+      or (any sample in samples { is_meant(sample, only) and sample.status != :pending })
+      or every sample in samples { not is_meant(sample, only) }
+  }
+
+  if only is some(ids) {
+    for id in ids {
+      if not samples.any(sample => sample.id.value == id) {
+        fail error.bad_request("request {id} isn't one of this series' samples")
+      }
+    }
+  }
+
+  chosen = samples.filter(sample => match only {
+    some(ids) => ids.has(sample.id.value)
+    none => sample.status == :pending
+  })
+
+  if chosen.first_where(sample => sample.status != :pending) is some(decided) {
+    fail already_decided("request {decided.id.value} was already {decided.status}")
+  }
+
+  if chosen.is_empty() {
+    fail already_decided("none of the series' samples is pending")
+  }
+
+  chosen
+}
+
+spec fn is_meant(sample: Request, only: List<Int>?) -> Bool {
+  if only is some(ids) { ids.has(sample.id.value) } else { sample.status == :pending }
+}
+
+// ## The steps that they share
+
+fn already_decided(reason: error.Sentence) -> error.Error {
+  error.conflict(reason, code: "already_decided")
 }
 
 // Approves all of some requests for one core, or none. The transaction is serializable, so if
@@ -51,7 +225,7 @@ fn approve_all(
   acting: ActingCurator,
   edit tx: Tx,
   chosen: [Request],
-  no_fields: NoFields,
+  checked: NoStrayFields,
 ) -> List<Request> {
   // Only pending requests are cut, and only if they fit with the cuts that were found around them.
   proved require every request in chosen { request.status == :pending }
@@ -91,7 +265,7 @@ fn approve_all(
   if not stretches.is_empty() { fail refusals.over_limit(409, stretches) }
 
   cuts.record(acting, edit tx, chosen)
-  decide(acting, edit tx, chosen, :approved, no_fields)
+  decide(acting, edit tx, chosen, :approved, checked)
 }
 
 // What the cuts and the requests would leave at a depth, out of 10,000 units.
@@ -107,49 +281,13 @@ spec fn is_shortfall(stretches: [Interval], made: [Cut], chosen: [Request]) -> B
   }
 }
 
-fn decline(
-  acting: ActingCurator,
-  edit tx: Tx,
-  id: Int,
-  call: http.Request,
-  body: http.Body,
-) -> Request {
-  claim before decide(_, _, decided, status, _) {
-    status == :declined
-      and any find_pending(_, _, sought) returned asked { sought == id and decided == [asked] }
-  }
-
-  no_fields = fields.refuse_any(call, body)
-  decide(acting, edit tx, [find_pending(acting, edit tx, id)], :declined, no_fields)[0]
-}
-
-fn find_pending(acting: ActingCurator, edit tx: Tx, id: Int) -> Request {
-  claim if succeeds { result.status == :pending }
-  claim if succeeds {
-    any Tx.find<Request>(_, _, _) returned found { found == result }
-  }
-
-  // It only turns away a request that's missing or decided.
-  claim if fails {
-    Tx.find<Request> failed _
-      or any Tx.find<Request>(_, _, _) returned found { found?.status != Status.pending }
-  }
-
-  request = error.found(tx.find<Request>(access.requests_to_decide(acting), id))
-  if request.status != :pending {
-    fail error.conflict("the request was already {request.status}", code: "already_decided")
-  }
-
-  request
-}
-
 // A decision is on the whole request, as it was asked for. A field that came with it would be lost.
 fn decide(
   acting: ActingCurator,
   edit tx: Tx,
   chosen: [Request],
   status: Status,
-  _: NoFields,
+  _: NoStrayFields,
 ) -> List<Request> {
   claim if succeeds {
     result.size == chosen.size

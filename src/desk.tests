@@ -106,3 +106,14 @@ pub fn end_to_end(count: Int, fraction: Str, from: Int = 0) -> List<Sample> {
 pub fn ids_in(page: Reply) -> List<Int> {
   List.filled_by(page.int_at("items.size"), i => page.int_at("items.{i}.id"))
 }
+
+// The body that decides just these samples of a series.
+pub fn only(ids: [Int]) -> Text { json.object().put("only", copy ids).finish() }
+
+pub fn approve_series(client: TestClient, id: Int, body: Str = "") -> Reply {
+  client.post("/series/{id}/approve", body)
+}
+
+pub fn decline_series(client: TestClient, id: Int, body: Str = "") -> Reply {
+  client.post("/series/{id}/decline", body)
+}

@@ -15,23 +15,47 @@ pub type Paging = owned.Wanted<100>
 // Someone's own words, such as what a sample is for.
 pub type Remark = Text where it.char_count() <= 2_000, "must have at most 2,000 characters"
 
-// Shows that a call came with no query, and with no body or an empty JSON object.
-pub check NoFields {}
+// Shows that a call came with no query, and with nothing in its body that would be ignored.
+pub check NoStrayFields {}
 
 data EmptyObject is Json {}
 
-// The library only refuses unknown fields in a JSON body that a handler reads. It ignores the rest.
-pub fn refuse_any(call: http.Request, body: http.Body) -> NoFields {
-  (_, query) = call.target().cut('?')
-  if query is some(text) and not text.is_empty() {
-    fail error.bad_request("this takes no query fields")
-  }
-
+// Only accepts no body, or an empty JSON object.
+pub fn refuse_any(call: http.Request, body: http.Body) -> NoStrayFields {
+  refuse_query(call)
   if not body.bytes.is_empty() {
     _ = json.decode_strict<EmptyObject>(body.bytes) catch _ {
       fail error.bad_request("this takes no body, or an empty JSON object")
     }
   }
 
-  NoFields {}
+  NoStrayFields {}
+}
+
+type DifferentIds = List<Int> where not it.is_empty() and Set.of(it).size == it.size
+
+// A null is refused, since taking it for a missing field would decide every sample.
+data Choice { only: DifferentIds? = none }
+Choice is Json { null_is_none = false }
+
+// Also accepts an object whose one field is `only`, and returns the ids that it lists.
+pub fn read_choice(call: http.Request, body: http.Body) -> (List<Int>?, NoStrayFields) {
+  refuse_query(call)
+  if body.bytes.is_empty() { return (none, NoStrayFields {}) }
+
+  choice = json.decode_strict<Choice>(body.bytes) catch _ {
+    fail error.bad_request(
+      "this takes no body, an empty JSON object, or `only` with one or more different request ids"
+    )
+  }
+
+  (choice.only, NoStrayFields {})
+}
+
+// The library only refuses unknown fields in a JSON body that a handler reads. It ignores the rest.
+fn refuse_query(call: http.Request) {
+  (_, query) = call.target().cut('?')
+  if query is some(text) and not text.is_empty() {
+    fail error.bad_request("this takes no query fields")
+  }
 }

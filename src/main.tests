@@ -11,8 +11,9 @@ import server/scenarios {
 import server/test_db
 import server/two_worlds
 import ./desk {
-  Sample, add_core, add_curator, add_researcher, admin, approve, ask, ask_series, decline,
-  end_to_end, ids_in, record_core, register, sample, sign_in, with_token,
+  Sample, add_core, add_curator, add_researcher, admin, approve, approve_series, ask, ask_series,
+  decline, decline_series, only, end_to_end, ids_in, record_core, register, sample, sign_in,
+  with_token,
 }
 
 with scenarios
@@ -862,6 +863,166 @@ test "a researcher sees only their own series" {
   })
 }
 
+// ## Deciding a series
+
+fn cut_count() -> Int { test_db.rows("select request_id from cut").size }
+
+// Each stretch at its limit on core 1, with its holders' names.
+fn held_stretches() -> List<((Int, Int), List<Text>)> {
+  report = admin().get("/cores/1/at-limit")
+  List.filled_by(report.int_at("items.size"), i => {
+    holders = "items.{i}.holders"
+    names =
+      List.filled_by(report.int_at("{holders}.size"), j => report.text_at("{holders}.{j}.name"))
+    (interval_at(report, "items.{i}.interval"), names)
+  })
+}
+
+fn is_over_limit(reply: Reply, stretches: [(Int, Int)]) -> Bool {
+  is_refused(reply, 409, "over_limit") and intervals_at(reply, "stretches") == stretches
+}
+
+test "a curator approves a series once, and each sample has its own cut" {
+  with_server(() => {
+    (ann, cy) = (add_researcher("Ann"), add_curator("Cy"))
+    id = ask_series(ann, add_9m_core(), pollen, "pollen").int_at("id")
+    for (client, status) in [(ann, 403), (anonymous(), 401)] {
+      expect approve_series(client, id).status() == status
+      expect decline_series(client, id).status() == status
+    }
+
+    approved = approve_series(cy, id)
+    expect approved.status() == 200 and counts(approved) == (0, 3, 0)
+    expect ann.get("/series/{id}").body == approved.body
+    expect ann.get("/requests/3").int_at("decided_by") == 3
+    expect test_db.rows("select cut::text from cut order by request_id")
+      == [["(1,2,1,2000,2020,0.2500)"], ["(2,2,1,1000,1020,0.2500)"], ["(3,2,1,3000,3020,0.5000)"]]
+    expect held_stretches() == [((3000, 3020), ["Ann"])]
+
+    for again in [approve_series(cy, id), decline_series(cy, id), approve(cy, 1)] {
+      expect is_refused(again, 409, "already_decided")
+    }
+  })
+}
+
+test "a series that doesn't fit is refused whole, and what fits can be approved by itself" {
+  with_server(() => {
+    (ann, bo, cy) = (add_researcher("Ann"), add_researcher("Bo"), add_curator("Cy"))
+    core = add_9m_core()
+    expect sample(bo, core, 1000, 2000, "0.25").status() == 200
+    id = ask_series(ann, core, [
+      (1000, 1100, "0.25"),
+      (1050, 1150, "0.125"),
+      (1100, 1200, "0.25"),
+      (1990, 2010, "0.5"),
+      (2010, 2030, "0.5"),
+    ]).int_at("id")
+    [a, b, c, d, e] = ids_in(ann.get("/requests?series_id={id}")) else panic("it has five samples")
+    over = [(1050, 1150), (1990, 2000)]
+
+    expect is_over_limit(approve_series(cy, id), over)
+    expect is_over_limit(approve_series(cy, id, only([b, c])), [(1100, 1150)])
+    expect counts(ann.get("/series/{id}")) == (5, 0, 0) and cut_count() == 1
+
+    expect counts(approve_series(cy, id, only([e, a, c]))) == (2, 3, 0)
+    expect is_refused(decline_series(cy, id, only([b, a])), 409, "already_decided")
+    expect ids_in(ann.get("/requests?status=pending")) == [b, d]
+    expect counts(decline_series(cy, id, `{}`)) == (0, 3, 2)
+    expect held_stretches() == [((1000, 1200), ["Ann", "Bo"]), ((2010, 2030), ["Ann"])]
+    expect ids_in(cy.get("/series?status=declined")) == [id]
+    expect ids_in(cy.get("/series?status=pending")).is_empty()
+  })
+}
+
+const three_metres: List<Sample> = [(0, 1000, "0.25"), (1000, 2000, "0.25"), (2000, 3000, "0.25")]
+
+const other_choices: List<Text> = [
+  `{"only": []}`,
+  `{"only": null}`,
+  `{"only": [1, 1]}`,
+  `{"only": [1, 2, 1]}`,
+  `{"only": 1}`,
+  `{"only": ["1"]}`,
+  `{"only": [null]}`,
+  `{"only": [1.5]}`,
+  `{"only": [18446744073709551617]}`,
+  `{"Only": [1]}`,
+  `{"only": [1], "only": [2]}`,
+  `{"only": [1], "fraction": 0.125}`,
+  `[1]`,
+  "only=1",
+]
+
+test "a series isn't decided if anything but its own samples' ids came with the call" {
+  verb = each("approve", "decline")
+  with_server(() => {
+    (ann, cy, core) = (add_researcher("Ann"), add_curator("Cy"), add_9m_core())
+    _ = (
+      ask_series(ann, core, three_metres),
+      ask(ann, core, 0, 10, "0.1"),
+      ask_series(ann, core, pollen),
+    )
+    at_first = everything_saved()
+
+    // These come before the 404 for series 9.
+    for id in [1, 9] {
+      path = "/series/{id}/{verb}"
+      for body in other_bodies + other_choices { expect cy.post(path, body).status() == 400 }
+      for query in queries + ["?only=1"] {
+        for body in ["", `{}`, `{"only": [1]}`] {
+          expect cy.post("{path}{query}", body).status() == 400
+        }
+      }
+    }
+
+    // Request 4 has no series, 5 has another and the rest don't exist.
+    for stranger in [4, 5, 99, -1] {
+      expect cy.post("/series/1/{verb}", only([1, stranger])).status() == 400
+      expect cy.post("/series/9/{verb}", only([1, stranger])).status() == 404
+    }
+
+    expect cy.post("/series/9/{verb}", "").status() == 404
+    expect everything_saved() == at_first
+  })
+}
+
+test "a sample can be decided alone, and the series then decides the rest" {
+  with_server(() => {
+    (ann, cy, core) = (add_researcher("Ann"), add_curator("Cy"), add_9m_core())
+    _ = (ask_series(ann, core, three_metres), ask(ann, core, 0, 10, "0.1"))
+    expect decline(cy, 2).int_at("series_id") == 1
+    expect counts(approve_series(cy, 1)) == (0, 2, 1)
+    expect ids_in(ann.get("/requests?status=pending")) == [4]
+  })
+}
+
+test "an id from elsewhere is refused before a decided sample, and that before the limit" {
+  with_server(() => {
+    (ann, core) = (add_researcher("Ann"), add_9m_core())
+    _ = ask_series(ann, core, three_metres)
+    expect sample(ann, core, 0, 10, "0.5").status() == 200 and approve(admin(), 2).status() == 200
+
+    expect approve_series(admin(), 1, only([1, 2, 4])).status() == 400
+    expect is_refused(approve_series(admin(), 1, only([1, 2])), 409, "already_decided")
+    expect is_over_limit(approve_series(admin(), 1, only([1])), [(0, 10)])
+  })
+}
+
+test "a series that's sent or decided again under its key gets its first reply" {
+  with_server(() => {
+    (ann, core) = (with_key(add_researcher("Ann")), add_core())
+    (cy, di) = (with_key(add_curator("Cy")), with_key(add_curator("Di")))
+    for _ in 0..2 {
+      expect counts(ask_series(ann, core, pollen)) == (3, 0, 0)
+      expect counts(approve_series(cy, 1, only([2]))) == (2, 1, 0)
+      expect counts(decline_series(di, 1)) == (0, 1, 2)
+    }
+
+    expect is_refused(approve_series(cy, 1, only([3])), 409, "key_reused")
+    expect ids_in(ann.get("/requests")) == [1, 2, 3]
+  })
+}
+
 // ## Shutting someone out
 
 type Write = ask | approve | decline | record_core
@@ -983,6 +1144,8 @@ const write_routes: List<(Text, Text, List<Text>)> = [
   ("/cores", good_core, ["Cy", "admin"]),
   ("/requests/1/approve", `{}`, ["Cy", "admin"]),
   ("/requests/1/decline", `{}`, ["Cy", "admin"]),
+  ("/series/1/approve", `{}`, ["Cy", "admin"]),
+  ("/series/1/decline", `{}`, ["Cy", "admin"]),
   ("/accounts", `{"name":"Bo","role":"researcher"}`, ["admin"]),
   ("/accounts/2/token", "", ["admin"]),
 ]
@@ -1005,7 +1168,7 @@ test "each write that's too large is refused, whoever sends it and however, and 
   set_time_limit(5m)
   with_server(() => {
     (ann, cy) = (add_researcher("Ann"), add_curator("Cy"))
-    _ = ask(ann, add_core(), 0, 10, "0.1")
+    _ = (ask(ann, add_core(), 0, 10, "0.1"), ask_series(ann, 1, pollen))
     at_first = everything_saved()
 
     for (path, body, senders) in write_routes {
@@ -1305,10 +1468,11 @@ fn set_up_researcher(name: Str) -> Customer {
   _ = approve(curator, ids[2])
   _ = approve(curator, ids[3])
   _ = decline(curator, ids[4])
-  for top in [50, 60] {
-    _ = ask_series(researcher, core, [(top, top + 5, "0.5"), (70, 75, "0.25")])
-  }
+  series_ids = [50, 60, 70, 80].map(top => {
+    ask_series(researcher, core, [(top, top + 5, "0.5"), (90, 95, "0.25")]).int_at("id")
+  })
 
+  _ = (approve_series(curator, series_ids[2], `{}`), decline_series(curator, series_ids[3], `{}`))
   for list in ["/requests", "/series"] {
     _ = researcher.get("{list}?after={researcher.get("{list}?limit=1").text_at("next")}")
   }
@@ -1323,6 +1487,8 @@ fn set_up_researcher(name: Str) -> Customer {
       "/cores/:id/cuts",
       "/requests/:id/approve",
       "/requests/:id/decline",
+      "/series/:id/approve",
+      "/series/:id/decline",
     ],
     never_changes: [
       ([researcher], "select * from cut"),
@@ -1437,6 +1603,7 @@ test "nothing that Bo is sent depends on whether Ann has a series, or on its fat
 
     // He tries her series, whose id is 2, her depths and her key.
     _ = (bo.get("/series/2"), bo.get("/requests?series_id=2"), bo.get("/series?limit=1"))
+    _ = (approve_series(bo, 2), decline_series(bo, 2, only([3])))
     _ = ask_series(with_key(bo), core, end_to_end(2, "0.5"))
     _ = ask_series(bo, core, [(0, 20, "0.5"), (5, 10, "0.1")])
     worlds.also_get(Fate.all.map(status => "/series?core_id={core}&status={status}"))

@@ -7,13 +7,13 @@ import server/http { Created, MaybeStaff }
 import server/row
 import server/row_ids { Id }
 import server/verbs { Verbs }
-import ./access { Login, Requests, Researcher, SeriesTable }
+import ./access { Curator, Login, Requests, Researcher, SeriesTable }
 import ./cores
 import ./fields { Paging, Remark }
 import ./limit { Cut }
 import ./measures { Fraction, Interval }
 import ./refusals
-import ./requests { Status }
+import ./requests { Request, Status }
 
 pub fn add_routes(edit router: http.Router<Login>) {
   router.change("POST /series", add_series)
@@ -81,34 +81,55 @@ fn add_series(researcher: Researcher, edit tx: Tx, new: NewSeries) -> Created<Se
   Created(added)
 }
 
-fn with_counts(rows: sql.Rows<SeriesTable>, samples: sql.Rows<Requests>) -> sql.Rows<Series> {
+fn with_counts(rows: sql.Rows<SeriesTable>, asked: sql.Rows<Requests>) -> sql.Rows<Series> {
   """
     select series.*, counts.* from {rows} cross join lateral (
       select
         count(*) filter (where status = 'pending') as pending,
         count(*) filter (where status = 'approved') as approved,
         count(*) filter (where status = 'declined') as declined
-      from {samples} where series_id = series.id) counts
+      from {asked} where series_id = series.id) counts
     """
 }
 
 data Filter is http.Query { core_id: Int? = none, status: Status? = none }
 
 fn list_series(user: MaybeStaff<Login>, filter: Filter, paging: Paging) -> Page<Series> {
-  samples = access.visible_requests(user)
+  asked = access.visible_requests(user)
   var rows = access.visible_series(user)
   if filter.core_id is some(core_id) { rows = rows.where("core_id = {core_id}") }
   if filter.status is some(status) {
-    rows = rows.where(
-      "exists (select 1 from {samples} where series_id = series.id and status = {status})"
-    )
+    rows =
+      rows.where("exists (select 1 from {asked} where series_id = series.id and status = {status})")
   }
 
-  db.page<Series>(with_counts(rows, samples), "id", paging.page())
+  db.page<Series>(with_counts(rows, asked), "id", paging.page())
 }
 
 // Another researcher's series gets 404, as if it didn't exist.
 fn show_series(user: MaybeStaff<Login>, edit tx: Tx, id: Int) -> Series {
   visible = with_counts(access.visible_series(user), access.visible_requests(user))
   error.found(tx.find<Series>(visible, id))
+}
+
+// Fails with 404 if there's no such series.
+pub fn find(curator: Curator, edit tx: Tx, id: Int) -> Series {
+  everyones = with_counts(access.all_series(curator), access.all_requests(curator))
+  error.found(tx.find<Series>(everyones, id))
+}
+
+// Returns a series' samples in order of id. It has at least one, so this fails with 404 if there
+// are none.
+pub fn samples(curator: Curator, edit tx: Tx, id: Int) -> List<Request> {
+  claim if succeeds {
+    Tx.all<Request> returned result
+  } else {
+    Tx.all<Request> failed _ or any Tx.all<Request>(_, _) returned found { found.is_empty() }
+  }
+
+  found = tx.all<Request>(
+    "select * from {access.all_requests(curator)} where series_id = {id} order by id"
+  )
+  if found.is_empty() { fail error.not_found() }
+  found
 }
