@@ -31,6 +31,19 @@ pub spec fn are_apart(stretches: [Interval]) -> Bool {
   every i in 1..stretches.size { stretches[i - 1].bottom_mm < stretches[i].top_mm }
 }
 
+spec fn leaves_half(cuts: [Cut], wanted: Cut) -> Bool {
+  every depth: Int {
+    if has_depth(wanted.interval, depth) { archived(cuts, depth) - wanted.fraction.units >= 5_000 }
+  }
+}
+
+// The cuts that have true at the same place in `marks`.
+spec fn marked(cuts: [Cut], marks: [Bool]) -> [Cut] {
+  if cuts.is_empty() or marks.is_empty() { return [] }
+  earlier = marked(cuts[..cuts.size - 1], marks[..marks.size - 1])
+  if marks[marks.size - 1] { earlier + [cuts[cuts.size - 1]] } else { earlier }
+}
+
 // ## The rules
 
 const half = 5_000
@@ -53,6 +66,37 @@ pub fn over_limit(cuts: [Cut], wanted: [Cut]) -> List<Interval> {
   var all = copy cuts
   all.extend(wanted)
   stretches_taking(all, half + 1)
+}
+
+// Takes the cuts `wanted` in order, and says of each whether it leaves half archived beside `cuts`
+// and the earlier ones that do.
+pub fn which_fit(cuts: [Cut], wanted: [Cut]) -> List<Bool> {
+  claim result.size == wanted.size
+  claim every i in 0..wanted.size {
+    result[i] == leaves_half(cuts + marked(wanted[..i], result[..i]), wanted[i])
+  }
+
+  // Those that fit can all be made together, so over_limit has nothing to name for them.
+  claim every depth: Int {
+    if taken(cuts, depth) <= 5_000 { taken(cuts + marked(wanted, result), depth) <= 5_000 }
+  }
+
+  var made = copy cuts, fits = List<Bool>()
+  for cut in wanted {
+    does_fit = has_room(made, cut)
+    if does_fit { made.push(cut) }
+    fits.push(does_fit)
+  }
+
+  fits
+}
+
+fn has_room(cuts: [Cut], wanted: Cut) -> Bool {
+  claim result == leaves_half(cuts, wanted)
+
+  nearby = cuts.filter(cut => overlap(cut.interval, wanted.interval))
+  crowded = stretches_taking(nearby, half - wanted.fraction.units + 1)
+  not crowded.any(stretch => overlap(stretch, wanted.interval))
 }
 
 // Returns the stretches where half is taken.

@@ -31,6 +31,18 @@ test "cuts that are wanted together count against each other" {
   expect over_limit([cut(5, 25, 0.0001)], wanted) == [span(10, 20)]
 }
 
+test "a wanted cut counts against later ones only if it fits, even where a later one is higher up" {
+  expect which_fit([], []).is_empty()
+  wanted = [
+    cut(15, 30, 0.5),
+    cut(20, 30, 0.5),
+    cut(10, 21, 0.0001),
+    cut(10, 20, 0.25),
+    cut(10, 20, 0.25),
+  ]
+  expect which_fit([cut(0, 20, 0.25)], wanted) == [false, true, false, true, false]
+}
+
 test "a stretch is at its limit once half is taken" {
   expect at_limit([]).is_empty() and at_limit([cut(0, 10, 0.4999)]).is_empty()
   expect at_limit([cut(10, 20, 0.5), cut(21, 30, 0.25), cut(25, 40, 0.25), cut(0, 10, 0.5)])

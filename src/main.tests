@@ -863,7 +863,7 @@ test "a researcher sees only their own series" {
   })
 }
 
-// ## Deciding a series
+// ## Checking and deciding a series
 
 fn cut_count() -> Int { test_db.rows("select request_id from cut").size }
 
@@ -882,6 +882,32 @@ fn is_over_limit(reply: Reply, stretches: [(Int, Int)]) -> Bool {
   is_refused(reply, 409, "over_limit") and intervals_at(reply, "stretches") == stretches
 }
 
+fn ints_at(reply: Reply, path: Str) -> List<Int> {
+  List.filled_by(reply.int_at("{path}.size"), i => reply.int_at("{path}.{i}"))
+}
+
+// A series' `fits`, `blocked` and `stretches`.
+fn fit_of(id: Int) -> (List<Int>, List<Int>, List<(Int, Int)>) {
+  fit = admin().get("/series/{id}/fit")
+  (ints_at(fit, "fits"), ints_at(fit, "blocked"), intervals_at(fit, "stretches"))
+}
+
+test "only a curator checks a series' fit, which changes nothing and holds nothing back" {
+  with_server(() => {
+    (ann, cy, core) = (add_researcher("Ann"), add_curator("Cy"), add_9m_core())
+    _ = ask_series(ann, core, pollen)
+    at_first = everything_saved()
+    expect cy.get("/series/1/fit").body == `{"fits":[1,2,3],"blocked":[],"stretches":[]}`
+    expect ann.get("/series/1/fit").status() == 403
+      and anonymous().get("/series/1/fit").status() == 401
+    expect cy.get("/series/2/fit").status() == 404
+    expect everything_saved() == at_first
+
+    expect sample(add_researcher("Bo"), core, 1010, 1500, "0.5").status() == 200
+    expect fit_of(1) == ([1, 3], [2], [(1010, 1020)])
+  })
+}
+
 test "a curator approves a series once, and each sample has its own cut" {
   with_server(() => {
     (ann, cy) = (add_researcher("Ann"), add_curator("Cy"))
@@ -898,6 +924,7 @@ test "a curator approves a series once, and each sample has its own cut" {
     expect test_db.rows("select cut::text from cut order by request_id")
       == [["(1,2,1,2000,2020,0.2500)"], ["(2,2,1,1000,1020,0.2500)"], ["(3,2,1,3000,3020,0.5000)"]]
     expect held_stretches() == [((3000, 3020), ["Ann"])]
+    expect cy.get("/series/{id}/fit").body == `{"fits":[],"blocked":[],"stretches":[]}`
 
     for again in [approve_series(cy, id), decline_series(cy, id), approve(cy, 1)] {
       expect is_refused(again, 409, "already_decided")
@@ -918,13 +945,15 @@ test "a series that doesn't fit is refused whole, and what fits can be approved 
       (2010, 2030, "0.5"),
     ]).int_at("id")
     [a, b, c, d, e] = ids_in(ann.get("/requests?series_id={id}")) else panic("it has five samples")
-    over = [(1050, 1150), (1990, 2000)]
+    over: List<(Int, Int)> = [(1050, 1150), (1990, 2000)]
 
+    expect fit_of(id) == ([a, c, e], [b, d], over)
     expect is_over_limit(approve_series(cy, id), over)
     expect is_over_limit(approve_series(cy, id, only([b, c])), [(1100, 1150)])
     expect counts(ann.get("/series/{id}")) == (5, 0, 0) and cut_count() == 1
 
     expect counts(approve_series(cy, id, only([e, a, c]))) == (2, 3, 0)
+    expect fit_of(id) == ([], [b, d], over)
     expect is_refused(decline_series(cy, id, only([b, a])), 409, "already_decided")
     expect ids_in(ann.get("/requests?status=pending")) == [b, d]
     expect counts(decline_series(cy, id, `{}`)) == (0, 3, 2)
@@ -1487,6 +1516,7 @@ fn set_up_researcher(name: Str) -> Customer {
       "/cores/:id/cuts",
       "/requests/:id/approve",
       "/requests/:id/decline",
+      "/series/:id/fit",
       "/series/:id/approve",
       "/series/:id/decline",
     ],
@@ -1688,5 +1718,106 @@ test "approvals, refusals and reports agree with a plain model" (wishes: [Wish; 
       expect_page(core_ids[i], model, 0, 100)
       for after in 0..=model_length { expect_page(core_ids[i], model, after, 1) }
     }
+  })
+}
+
+// The same model, for series of the first core. Each round asks for one, and then takes one step
+// on any of the series so far, so samples are left pending while others are decided around them.
+type Step = approve_what_fits | approve | decline
+type RoundIndex = Int where 0 <= it < 5
+
+data Part { ends: (Place, Place), eighths: Eighths }
+data Round { who: OneOfTwo, parts: [Part; 4], step: Step, on: RoundIndex, picks: [Bool; 4] }
+data Pending { id: Int, part: Part }
+
+fn Part.top(self) -> Int { min(@ends.0, @ends.1) }
+
+fn Part.bottom(self) -> Int { max(@ends.0, @ends.1) + 1 }
+
+// Returns the eighths taken at each depth once `parts` have been cut too.
+fn with_parts(taken: [Int], parts: [Part]) -> List<Int> {
+  List.filled_by(model_length, at => {
+    taken[at] + parts.sum(part => if part.top() <= at < part.bottom() { part.eighths } else { 0 })
+  })
+}
+
+fn over_half(taken: [Int], parts: [Part]) -> List<(Int, Int)> {
+  runs(with_parts(taken, parts).map(eighths => eighths > 4))
+}
+
+// Asks for a series, with one part fewer each time that it's refused.
+fn ask_for_parts(client: TestClient, parts: [Part]) -> List<Pending> {
+  samples = parts.map(part => (part.top(), part.bottom(), "0.{part.eighths * 125}"))
+  reply = ask_series(client, 1, samples)
+  over = over_half(List.filled(model_length, 0), parts)
+  if not over.is_empty() {
+    expect is_refused(reply, 400, "over_limit") and intervals_at(reply, "stretches") == over
+    return ask_for_parts(client, parts[..parts.size - 1])
+  }
+
+  ids = ids_in(client.get("/requests?series_id={reply.int_at("id")}"))
+  expect ids.size == parts.size
+  List.filled_by(parts.size, i => Pending { id: ids[i], part: parts[i] })
+}
+
+// Checks a series' fit, and returns the samples that fit.
+fn expect_fit(id: Int, taken: [Int], pending: [Pending]) -> List<Pending> {
+  var fits = List<Pending>(), blocked = List<Int>()
+  for next in pending {
+    parts = (fits + [next]).map(one => one.part)
+    if over_half(taken, parts).is_empty() { fits.push(next) } else { blocked.push(next.id) }
+  }
+
+  stretches = over_half(taken, pending.map(one => one.part))
+  expect fit_of(id) == (fits.map(one => one.id), blocked, stretches)
+  fits
+}
+
+test "series, their fits and their decisions agree with a plain model" (rounds: [Round; 5]) {
+  set_time_limit(5m)
+  with_server(() => {
+    researchers = [add_researcher("Ann"), add_researcher("Bo")]
+    _ = add_core()
+    var taken = List.filled(model_length, 0)
+    var all_pending = List<List<Pending>>()
+    var cut_ids = List<Int>()
+
+    for round in rounds {
+      all_pending.push(ask_for_parts(researchers[round.who], round.parts))
+      at = min(round.on, all_pending.size - 1)
+      (id, pending) = (at + 1, copy all_pending[at])
+      fits = expect_fit(id, taken, pending)
+
+      // If none is picked, the call has no body.
+      picked = if round.step == :approve_what_fits {
+        fits
+      } else {
+        pending.filter(one => round.picks[one.id % 4])
+      }
+
+      body = if picked.is_empty() { "" } else { only(picked.map(one => one.id).reversed()) }
+      chosen = if picked.is_empty() { pending } else { picked }
+      is_decline = round.step == :decline
+      reply = admin().post("/series/{id}/{if is_decline { "decline" } else { "approve" }}", body)
+
+      over = over_half(taken, chosen.map(one => one.part))
+      if round.step == :approve_what_fits and not fits.is_empty() { expect reply.status() == 200 }
+      if chosen.is_empty() {
+        expect is_refused(reply, 409, "already_decided")
+      } else if not is_decline and not over.is_empty() {
+        expect is_over_limit(reply, over)
+      } else {
+        expect reply.status() == 200 and reply.int_at("pending") == pending.size - chosen.size
+        all_pending[at].retain(one => not chosen.has(one))
+        if not is_decline {
+          taken = with_parts(taken, chosen.map(one => one.part))
+          cut_ids += chosen.map(one => one.id)
+        }
+      }
+    }
+
+    for at, pending in all_pending { _ = expect_fit(at + 1, taken, pending) }
+    expect ids_in(admin().get("/requests?status=approved")) == cut_ids.sorted()
+    expect cut_count() == cut_ids.size
   })
 }

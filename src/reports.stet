@@ -1,4 +1,4 @@
-// What curators can ask about a core's material.
+// What curators can ask about a core's material, and about what a series would take of it.
 import error
 import json { Json }
 import sql { Row }
@@ -11,12 +11,14 @@ import ./cuts
 import ./fields { Paging }
 import ./limit
 import ./measures { Depth, Fraction, Interval }
+import ./series
 
 pub fn add_routes(edit router: http.Router<Login>) {
-  router.with(
-    cuts.whole_core_options,
-    group => group.query("GET /cores/:id/at-limit", list_at_limit),
-  )
+  router.with(cuts.whole_core_options, group => {
+    group.query("GET /cores/:id/at-limit", list_at_limit)
+    group.query("GET /series/:id/fit", show_fit)
+  })
+
   router.query("GET /cores/:id/cuts", list_cuts)
 }
 
@@ -100,4 +102,22 @@ fn list_cuts(
   if window.top_mm is some(top) { rows = rows.where("bottom_mm > {top}") }
   if window.bottom_mm is some(bottom) { rows = rows.where("top_mm < {bottom}") }
   tx.page<HeldCut>(rows, "top_mm, request_id", paging.page())
+}
+
+data Fit is Json { fits: List<Int> = [], blocked: List<Int> = [], stretches: List<Interval> = [] }
+
+// Says which of a series' pending samples could be approved together.
+fn show_fit(curator: Curator, edit tx: Tx, id: Int) -> Fit {
+  pending = series.samples(curator, edit tx, id).filter(sample => sample.status == :pending)
+  if pending.is_empty() { return Fit {} }
+
+  nearby = cuts.around(curator, edit tx, pending)
+  wanted = pending.map(sample => sample.cut())
+  var fit = Fit { stretches: limit.over_limit(nearby, wanted) }
+  for i, does_fit in limit.which_fit(nearby, wanted) {
+    edit ids = if does_fit { fit.fits } else { fit.blocked }
+    ids.push(pending[i].id.value)
+  }
+
+  fit
 }
