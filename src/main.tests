@@ -1052,21 +1052,102 @@ test "a series that's sent or decided again under its key gets its first reply" 
   })
 }
 
+// ## A series is saved whole or not at all
+
+test "of two rival series that are approved at once, one is cut whole and the other not at all" {
+  with_server(() => {
+    core = add_9m_core()
+    _ = ask_series(add_researcher("Ann"), core, end_to_end(200, "0.5"))
+    _ = ask_series(add_researcher("Bo"), core, end_to_end(200, "0.5", from: 1995))
+    curators = [add_curator("Cy"), add_curator("Di")]
+
+    replies = tasks.map_index(2, i => approve_series(curators[i], i + 1))
+    (winner, loser) = if replies[0].status() == 200 { (0, 1) } else { (1, 0) }
+    expect counts(replies[winner]) == (0, 200, 0) and is_over_limit(replies[loser], [(1995, 2000)])
+    expect cut_count() == 200 and counts(admin().get("/series/{loser + 1}")) == (200, 0, 0)
+  })
+}
+
+test "of curators who name one sample at once, in a series or alone, only one decides anything" (
+  sent_at: [Millis; 3],
+  blocked_for: Millis,
+) {
+  set_time_limit(5m)
+  with_server(() => {
+    _ = ask_series(add_researcher("Ann"), add_core(), pollen)
+    curators = [add_curator("Cy"), add_curator("Di"), add_curator("Ed")]
+
+    (_, replies) = tasks.all(
+      () => block_writes(1ms * blocked_for),
+      () => tasks.map_index(3, i => {
+        wait(1ms * sent_at[i])
+        match i {
+          0 => approve_series(curators[i], 1, only([1, 2]))
+          1 => decline_series(curators[i], 1, only([3, 2]))
+          else => approve(curators[i], 2)
+        }
+      }),
+    )
+
+    expect replies.count(reply => is_refused(reply, 409, "already_decided")) == 2
+    winner = replies.find_where(reply => reply.status() == 200) else panic("nobody decided it")
+    expected = [(1, 2, 0), (1, 0, 2), (2, 1, 0)][winner]
+    expect counts(admin().get("/series/1")) == expected and cut_count() == expected.1
+  })
+}
+
+// These run many times, with other crashes, lost messages and orders of events.
+test "whatever fails, a series is recorded whole or not at all, and a retry records it once" {
+  set_time_limit(5m)
+  with_server(() => {
+    (ann, core) = (with_key(add_researcher("Ann")), add_core())
+    first = simulate(() => ask_series(ann, core, pollen))
+    saved = ids_in(ann.get("/series")).size
+    expect ids_in(ann.get("/requests")).size == 3 * saved
+    if first.end is :status(201) { expect saved == 1 }
+
+    retry = ask_series(ann, core, pollen)
+    expect counts(retry) == (3, 0, 0) and ann.get("/series").json_at("items") == "[{retry.body}]"
+    expect ids_in(ann.get("/requests")).size == 3
+  })
+}
+
+test "whatever fails, a series is approved or declined whole or not at all" {
+  set_time_limit(5m)
+  with_server(() => {
+    _ = ask_series(add_researcher("Ann"), add_core(), pollen)
+    (cy, di) = (with_key(add_curator("Cy")), with_key(add_curator("Di")))
+    (approval, refusal) =
+      simulate(() => tasks.all(() => approve_series(cy, 1), () => decline_series(di, 1)))
+
+    now = counts(admin().get("/series/1"))
+    expect [(3, 0, 0), (0, 3, 0), (0, 0, 3)].has(now) and cut_count() == now.1
+    if approval.end is :status(200) { expect now == (0, 3, 0) }
+    if refusal.end is :status(200) { expect now == (0, 0, 3) }
+
+    retries = [approve_series(cy, 1), decline_series(di, 1)]
+    expect retries.map(reply => reply.status()) == if now.2 == 0 { [200, 409] } else { [409, 200] }
+  })
+}
+
 // ## Shutting someone out
 
-type Write = ask | approve | decline | record_core
+type Write = ask | approve | decline | record_core | ask_series | approve_series | decline_series
 type Millis = Int where 0 <= it <= 40
 
 // A write that's sent `sent_at` ms into the scene, and whose body takes `body` ms to arrive.
 data TimedWrite { write: Write, sent_at: Millis, body: Millis }
 
-// Request `n` is pending, and fits.
+// Request `n` is pending, and fits. So does series `n`, which has one other sample.
 fn send(client: TestClient, write: Write, n: Int) -> Reply {
   match write {
     :ask => ask(client, 1, 0, 10, "0.1")
     :approve => client.post("/requests/{n}/approve", `{}`)
     :decline => client.post("/requests/{n}/decline", `{}`)
     :record_core => record_core(client, "core {n}", 0, 10)
+    :ask_series => ask_series(client, 1, pollen[..1])
+    :approve_series => approve_series(client, n, `{}`)
+    :decline_series => decline_series(client, n, `{}`)
   }
 }
 
@@ -1096,6 +1177,7 @@ test "once a token has been replaced, nothing more is saved under it, whatever w
   with_server(() => {
     (ann, cy, core) = (add_researcher("Ann"), add_curator("Cy"), add_core())
     for _ in writes { _ = ask(ann, core, 0, 10, "0.1") }
+    for _ in writes { _ = ask_series(ann, core, [(10, 20, "0.1")]) }
     at_first = saved_count()
 
     (_, replies, when_shut_out) = tasks.all(
@@ -1103,7 +1185,8 @@ test "once a token has been replaced, nothing more is saved under it, whatever w
       () => tasks.map_index(writes.size, i => {
         TimedWrite { write, sent_at, body } = writes[i]
         wait(1ms * sent_at)
-        send((if write == :ask { ann } else { cy }).with_slow_body(1ms * body), write, i + 1)
+        sender = if write is :ask | :ask_series { ann } else { cy }
+        send(sender.with_slow_body(1ms * body), write, i + 1)
       }),
       () => {
         wait(1ms * replaced_at)
@@ -1472,6 +1555,25 @@ test "an older database is upgraded, and its requests can be approved" {
     start([])
     expect becomes_true(1m, () => anonymous().get("/healthz").end is :status(200))
     expect approve(admin(), 1).status() == 200
+  })
+}
+
+test "a database from before series still opens, and its cuts count against a series" {
+  rows: Sql = """
+    insert into account (name, role) values ('Ann', 'researcher');
+    insert into core (name, top_mm, bottom_mm) values ('KTB-1', 0, 9000);
+    insert into sample_request (researcher_id, core_id, top_mm, bottom_mm, fraction, purpose)
+    values (2, 1, 1010, 1500, 0.5, '');
+    with approved as (
+      update sample_request set status = 'approved', decided_by = 1, decided_at = now() returning *)
+    insert into cut select id, researcher_id, core_id, top_mm, bottom_mm, fraction from approved
+    """
+  test_db.run(main, database.Migrations.steps[..31], inserts: [rows], () => {
+    ann = sign_in("Ann", 2)
+    expect not ann.get("/requests/1").contains("series_id")
+    expect ask_series(ann, 1, pollen).status() == 201
+    expect is_over_limit(approve_series(admin(), 1), [(1010, 1020)])
+    expect counts(approve_series(admin(), 1, only([2, 4]))) == (1, 2, 0)
   })
 }
 

@@ -21,20 +21,26 @@ with serve() as server:
             return reply.status, json.load(reply)
 
     def saved():
-        return [server.expect(200, ADMIN, "GET", path) for path in ["/cores", "/requests"]]
+        return [server.expect(200, ADMIN, "GET", path) for path in ["/cores", "/requests", "/series"]]
 
     ann, cy = server.add_person("Ann", "researcher"), server.add_person("Cy", "curator")
     core = server.add_core("KTB-1", 9000)
-    wish = {"core_id": core, "interval": interval(0, 10), "fraction": 0.1}
+    sample = {"interval": interval(0, 10), "fraction": 0.1}
 
     for in_chunks in [False, True]:
-        writes = [(ann, "/requests", wish, 201)]
+        writes = [
+            (ann, "/requests", {"core_id": core, **sample}, 201),
+            (ann, "/series", {"core_id": core, "samples": [sample]}, 201),
+        ]
         for token in [cy, ADMIN]:
             first, second = (server.ask(ann, core, 0, 10, 0.1) for _ in range(2))
+            third, fourth = (server.ask_series(ann, core, [(10, 20, 0.1)]) for _ in range(2))
             writes += [
                 (token, "/cores", {"name": f"core {first}", "interval": interval(0, 10)}, 201),
                 (token, f"/requests/{first}/approve", {}, 200),
                 (token, f"/requests/{second}/decline", {}, 200),
+                (token, f"/series/{third}/approve", {}, 200),
+                (token, f"/series/{fourth}/decline", {}, 200),
             ]
 
         for token, path, body, status in writes:

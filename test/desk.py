@@ -45,6 +45,11 @@ class Server:
         body = {"core_id": core, "interval": interval(top, bottom), "fraction": fraction}
         return self.expect(201, token, "POST", "/requests", {**body, "purpose": purpose})["id"]
 
+    def ask_series(self, token, core, wishes, purpose=""):
+        samples = [{"interval": interval(top, end), "fraction": part} for top, end, part in wishes]
+        body = {"core_id": core, "purpose": purpose, "samples": samples}
+        return self.expect(201, token, "POST", "/series", body)["id"]
+
 
 def interval(top, bottom):
     return {"top_mm": top, "bottom_mm": bottom}

@@ -1,9 +1,9 @@
 #!/usr/bin/env python3
-"""Curators on two copies of the server approve rival requests at once."""
+"""Curators on two copies of the server approve rival requests, and rival series, at once."""
 import random
 from concurrent.futures import ThreadPoolExecutor
 
-from desk import serve
+from desk import interval, serve
 
 LENGTH, CORES, REQUESTS = 100, 5, 60
 
@@ -45,3 +45,34 @@ with serve(0) as first, serve(1) as second, ThreadPoolExecutor(16) as pool:
 
         cuts = second.expect(200, curators[0], "GET", f"/cores/{core}/cuts")["items"]
         assert sorted(cut["request_id"] for cut in cuts) == sorted(approved)
+
+    # Twelve researchers each ask for 500 samples of a quarter. Each series only overlaps the others
+    # in its last sample, so two can be approved.
+    core = first.add_core("series", 100_000)
+    researchers = [first.add_person(f"researcher {i}", "researcher") for i in range(12)]
+
+    def ask_series(i):
+        tops = [*range(5000 * i, 5000 * i + 4990, 10), 90_000]
+        wishes = [(top, top + 10, 0.25) for top in tops]
+        return servers[i % 2].ask_series(researchers[i], core, wishes)
+
+    def approve_series(i):
+        return servers[i % 2].call(curators[i % 2], "POST", f"/series/{ids[i]}/approve")
+
+    ids = list(pool.map(ask_series, range(12)))
+    replies = list(pool.map(approve_series, range(12)))
+    assert sorted(status for status, _ in replies) == [200] * 2 + [409] * 10, replies
+
+    for id, (status, reply) in zip(ids, replies):
+        series = second.expect(200, curators[0], "GET", f"/series/{id}")
+        assert series["approved" if status == 200 else "pending"] == 500, series
+        assert status == 200 or reply["stretches"] == [interval(90_000, 90_010)], reply
+
+    # What's left of the other ten fits, whatever order they're approved in.
+    def approve_what_fits(i):
+        server, curator, path = servers[i % 2], curators[i % 2], f"/series/{refused[i]}"
+        fits = server.expect(200, curator, "GET", f"{path}/fit")["fits"]
+        return server.expect(200, curator, "POST", f"{path}/approve", {"only": fits})["approved"]
+
+    refused = [id for id, (status, _) in zip(ids, replies) if status == 409]
+    assert list(pool.map(approve_what_fits, range(10))) == [499] * 10
