@@ -285,5 +285,41 @@ pub Migrations is db.Schema {
       "sample_request",
       "new.series_id is not distinct from old.series_id",
     ),
+    // half_stays_archived goes through the cuts around each new one, which takes seconds for a
+    // series. So each statement notes the depths that its new cuts span on a core, and the same
+    // check is made once for that span.
+    db.step(
+      "note_cut_spans",
+      """
+        create table cut_span (
+          core_id bigint not null, top_mm bigint not null, bottom_mm bigint not null);
+        create function note_cut_spans() returns trigger language plpgsql as $$
+        begin
+          insert into cut_span
+          select core_id, min(top_mm), max(bottom_mm) from new_cut group by core_id;
+          return null;
+        end $$;
+        do $$ begin
+          execute format(
+            'alter function note_cut_spans() set search_path = %I, pg_temp', current_schema());
+        end $$;
+        create trigger note_cut_spans after insert on cut referencing new table as new_cut
+          for each statement execute function note_cut_spans()
+        """,
+    ),
+    db_rules.on_insert(
+      "half_stays_archived_in_span",
+      "cut_span",
+      """
+        0.5 >= all (
+          select sum(edge.change) over (order by edge.depth)
+          from cut
+          cross join lateral (values (cut.top_mm, cut.fraction), (cut.bottom_mm, -cut.fraction))
+            as edge (depth, change)
+          where cut.core_id = new.core_id
+            and cut.top_mm < new.bottom_mm and cut.bottom_mm > new.top_mm)
+        """,
+    ),
+    db_rules.drop("half_stays_archived"),
   ]
 }

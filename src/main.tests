@@ -1343,12 +1343,12 @@ test "the database keeps a decision final, and takes none from a researcher" {
   })
 }
 
-// Approves a request with no check at all.
-fn force_approval(id: Int) -> sql.Statement {
+// Approves some requests in one statement, with no check at all.
+fn force_approval(ids: [Int]) -> sql.Statement {
   """
     with approved as (
       update sample_request set status = 'approved', decided_by = 1, decided_at = now()
-      where id = {id} returning *)
+      where id = any({ids}) returning *)
     insert into cut select id, researcher_id, core_id, top_mm, bottom_mm, fraction from approved
     """
 }
@@ -1363,13 +1363,40 @@ test "the database keeps half archived by itself" {
       (10, 20, "0.5"),
     ] {
       id = ask(ann, core, top, bottom, fraction).int_at("id")
-      expect refusing_rule(force_approval(id)) is none
+      expect refusing_rule(force_approval([id])) is none
     }
 
     for (top, bottom) in [(0, 1), (4, 6), (19, 30)] {
       id = ask(ann, core, top, bottom, "0.0001").int_at("id")
-      expect refusing_rule(force_approval(id)) == "half_stays_archived"
+      expect refusing_rule(force_approval([id])) == "half_stays_archived_in_span"
     }
+  })
+}
+
+test "the database checks every cut that one statement adds, on each core" {
+  with_server(() => {
+    ann = add_researcher("Ann")
+    for core in [add_core(), add_core("KTB-2")] { _ = ask_series(ann, core, end_to_end(3, "0.5")) }
+
+    // Each of these is a rival of one of the samples, which are requests 1 to 6.
+    for core in [1, 2] {
+      for (top, bottom) in [(0, 1), (15, 16), (29, 30)] {
+        rival = ask(ann, core, top, bottom, "0.0001").int_at("id")
+        expect refusing_rule(force_approval([1, 2, 3, 4, 5, 6, rival]))
+          == "half_stays_archived_in_span"
+      }
+    }
+
+    // With the rivals at both ends cut, a sample is refused whether it's above or below one that
+    // fits.
+    expect refusing_rule(force_approval([7, 9, 10, 12])) is none
+    for sample_id in [1, 3, 4, 6] {
+      for other in [2, 5] {
+        expect refusing_rule(force_approval([sample_id, other])) == "half_stays_archived_in_span"
+      }
+    }
+
+    expect refusing_rule(force_approval([2, 5])) is none
   })
 }
 
@@ -1535,7 +1562,7 @@ test "a request that's put in a curator's name can't be decided by them" {
   with_server(() => {
     _ = add_core()
     expect refusing_rule(force_request(1, 0, 10)) is none
-    expect refusing_rule(force_approval(1)) == "nobody_decides_their_own"
+    expect refusing_rule(force_approval([1])) == "nobody_decides_their_own"
   })
 }
 

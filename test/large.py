@@ -50,6 +50,19 @@ with serve() as server:
     assert [item["interval"] for item in page["items"]] == full[:100]
     assert all(len(item["holders"]) == RESEARCHERS for item in page["items"])
 
+    # The largest series: 500 samples that each overlap every cut, with the longest purpose. It's
+    # tried where none fits. Another has a sample in 500 of the gaps, all down the core.
+    path = f"/series/{server.ask_series(ann, core, [(1000, DEEPEST, 0.0001)] * 500, '😀' * 2000)}"
+    fit = timed(200, "GET", f"{path}/fit")
+    assert (fit["fits"], len(fit["blocked"]), fit["stretches"]) == ([], 500, full)
+    assert timed(409, "POST", f"{path}/approve")["stretches"] == full
+    assert timed(200, "POST", f"{path}/decline")["declined"] == 500
+
+    gaps = [(top + 600, top + 700, 0.125) for top in range(0, 500 * 190_000, 190_000)]
+    path = f"/series/{server.ask_series(ann, core, gaps, '😀' * 2000)}"
+    assert len(timed(200, "GET", f"{path}/fit")["fits"]) == 500
+    assert timed(200, "POST", f"{path}/approve")["approved"] == 500
+
     rest = server.ask(ann, core, full[-1]["bottom_mm"], DEEPEST, 0.25)
     timed(200, "POST", f"/requests/{rest}/approve")
     page = timed(200, "GET", f"/cores/{core}/at-limit?after={full[-2]['bottom_mm']}")

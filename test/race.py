@@ -1,6 +1,8 @@
 #!/usr/bin/env python3
 """Curators on two copies of the server approve rival requests, and rival series, at once."""
+import os
 import random
+import subprocess
 from concurrent.futures import ThreadPoolExecutor
 
 from desk import interval, serve
@@ -76,3 +78,24 @@ with serve(0) as first, serve(1) as second, ThreadPoolExecutor(16) as pool:
 
     refused = [id for id, (status, _) in zip(ids, replies) if status == 409]
     assert list(pool.map(approve_what_fits, range(10))) == [499] * 10
+
+    # The database's own check holds for programs that aren't serializable. Each of two rivals has
+    # its cut checked, and then waits before it commits.
+    def force_approval(level, id):
+        statement = f"""
+            begin isolation level {level};
+            with approved as (
+              update sample_request set status = 'approved', decided_by = 1, decided_at = now()
+              where id = {id} returning *)
+            insert into cut select id, researcher_id, core_id, top_mm, bottom_mm, fraction from approved;
+            set constraints all immediate;
+            select pg_sleep(0.5);
+            commit
+        """
+        command = ["psql", os.environ["DATABASE_URL"], "-qc", statement]
+        return subprocess.run(command, capture_output=True).returncode == 0
+
+    for level in ["read committed", "repeatable read"]:
+        core = first.add_core(level, LENGTH)
+        rivals = [first.ask(ann, core, top, top + 10, 0.3) for top in [0, 9]]
+        assert sorted(pool.map(force_approval, [level] * 2, rivals)) == [False, True], level
