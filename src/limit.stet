@@ -65,7 +65,7 @@ pub fn over_limit(cuts: [Cut], wanted: [Cut]) -> List<Interval> {
 
   var all = copy cuts
   all.extend(wanted)
-  stretches_taking(all, half + 1)
+  stretches_taking(sorted_edges(all), half + 1)
 }
 
 // Takes the cuts `wanted` in order, and says of each whether it leaves half archived beside `cuts`
@@ -81,22 +81,20 @@ pub fn which_fit(cuts: [Cut], wanted: [Cut]) -> List<Bool> {
     if taken(cuts, depth) <= 5_000 { taken(cuts + marked(wanted, result), depth) <= 5_000 }
   }
 
-  var made = copy cuts, fits = List<Bool>()
+  // The edges are kept in order, since sorting them again for each cut would take too long.
+  var edges = sorted_edges(cuts), fits = List<Bool>()
   for cut in wanted {
-    does_fit = has_room(made, cut)
-    if does_fit { made.push(cut) }
+    crowded = stretches_taking(edges, half - cut.fraction.units + 1)
+    does_fit = not crowded.any(stretch => overlap(stretch, cut.interval))
+    if does_fit {
+      insert_edge(edit edges, Edge { depth: cut.interval.top_mm, change: cut.fraction.units })
+      insert_edge(edit edges, Edge { depth: cut.interval.bottom_mm, change: -cut.fraction.units })
+    }
+
     fits.push(does_fit)
   }
 
   fits
-}
-
-fn has_room(cuts: [Cut], wanted: Cut) -> Bool {
-  claim result == leaves_half(cuts, wanted)
-
-  nearby = cuts.filter(cut => overlap(cut.interval, wanted.interval))
-  crowded = stretches_taking(nearby, half - wanted.fraction.units + 1)
-  not crowded.any(stretch => overlap(stretch, wanted.interval))
 }
 
 // Returns the stretches where half is taken.
@@ -104,7 +102,7 @@ pub fn at_limit(cuts: [Cut]) -> List<Interval> {
   claim every depth: Int { names(result, depth) == (taken(cuts, depth) >= 5_000) }
   claim are_apart(result)
 
-  stretches_taking(cuts, half)
+  stretches_taking(sorted_edges(cuts), half)
 }
 
 // Returns the researchers who have material from some depth of `stretch`.
@@ -192,13 +190,24 @@ fn sorted_edges(cuts: [Cut]) -> List<Edge> {
   edges
 }
 
-// Returns the stretches where `cuts` take `least` or more between them.
-fn stretches_taking(cuts: [Cut], least: Int) -> List<Interval> {
+fn insert_edge(edit edges: List<Edge>, new: Edge) {
+  proved require edges.sorted((a, b) => a.depth < b.depth)
+  claim edges.sorted((a, b) => a.depth < b.depth)
+  claim edges.sum(edge => edge.change) == (old edges).sum(edge => edge.change) + new.change
+  claim every depth: Int {
+    level(edges, depth) == level(old edges, depth) + if new.depth <= depth { new.change } else { 0 }
+  }
+
+  edges.insert(edges.partition_point(edge => edge.depth <= new.depth), new)
+}
+
+// Returns the stretches where the cuts with these edges take `least` or more between them.
+fn stretches_taking(edges: [Edge], least: Int) -> List<Interval> {
   require least > 0
-  claim every depth: Int { names(result, depth) == (taken(cuts, depth) >= least) }
+  proved require edges.sorted((a, b) => a.depth < b.depth) and edges.sum(edge => edge.change) == 0
+  claim every depth: Int { names(result, depth) == (level(edges, depth) >= least) }
   claim are_apart(result)
 
-  edges = sorted_edges(cuts)
   var stretches = List<Interval>(), reached: Depth = 0, total = 0
   for done, edge in edges {
     // `total` is what's taken from `reached` down to this edge, and every depth above is settled.
