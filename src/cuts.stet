@@ -38,7 +38,11 @@ pub fn around(curator: Curator, edit tx: Tx, wanted: [Request]) -> List<Cut> {
   }
 
   var span = wanted[0].interval
-  for request in wanted { span = span.stretched_over(request.interval) }
+  for done, request in wanted {
+    invariant every earlier in wanted[..done] { span.contains(earlier.interval) }
+    span = span.stretched_over(request.interval)
+  }
+
   overlapping(curator, edit tx, wanted[0].core_id, span)
 }
 

@@ -83,9 +83,20 @@ pub fn which_fit(cuts: [Cut], wanted: [Cut]) -> List<Bool> {
 
   // The edges are kept in order, since sorting them again for each cut would take too long.
   var edges = sorted_edges(cuts), fits = List<Bool>()
-  for cut in wanted {
-    crowded = stretches_taking(edges, half - cut.fraction.units + 1)
-    does_fit = not crowded.any(stretch => overlap(stretch, cut.interval))
+  for done, cut in wanted {
+    // The edges are those of `cuts`, and of the cuts that have fitted so far.
+    invariant fits.size == done
+    invariant every depth: Int {
+      level(edges, depth) == taken(cuts + marked(wanted[..done], fits), depth)
+    }
+
+    invariant every i in 0..done {
+      fits[i] == leaves_half(cuts + marked(wanted[..i], fits[..i]), wanted[i])
+    }
+
+    invariant every depth: Int { if taken(cuts, depth) <= 5_000 { level(edges, depth) <= 5_000 } }
+
+    does_fit = has_room(edges, cut)
     if does_fit {
       insert_edge(edit edges, Edge { depth: cut.interval.top_mm, change: cut.fraction.units })
       insert_edge(edit edges, Edge { depth: cut.interval.bottom_mm, change: -cut.fraction.units })
@@ -199,6 +210,16 @@ fn insert_edge(edit edges: List<Edge>, new: Edge) {
   }
 
   edges.insert(edges.partition_point(edge => edge.depth <= new.depth), new)
+}
+
+fn has_room(edges: [Edge], cut: Cut) -> Bool {
+  proved require edges.sorted((a, b) => a.depth < b.depth) and edges.sum(edge => edge.change) == 0
+  claim result == every depth: Int {
+    if has_depth(cut.interval, depth) { level(edges, depth) + cut.fraction.units <= 5_000 }
+  }
+
+  crowded = stretches_taking(edges, half - cut.fraction.units + 1)
+  not crowded.any(stretch => overlap(stretch, cut.interval))
 }
 
 // Returns the stretches where the cuts with these edges take `least` or more between them.
