@@ -40,18 +40,46 @@ Depths are whole millimetres down the borehole. A fraction is of the whole cross
 | `POST /cores` | curators | Records a core's `name` and `interval` |
 | `GET /cores`, `GET /cores/:id` | anyone signed in | Shows cores |
 | `POST /requests` | researchers | Asks for a `fraction` of an `interval` of `core_id`, with an optional `purpose` |
-| `GET /requests`, `GET /requests/:id` | anyone signed in | Shows a researcher their own requests, and a curator all. The list takes `?core_id=` and `?status=` (pending, approved or declined) |
+| `GET /requests`, `GET /requests/:id` | anyone signed in | Shows a researcher their own requests, and a curator all. The list takes `?core_id=`, `?series_id=` and `?status=` (pending, approved or declined) |
 | `POST /requests/:id/approve` | curators | Records the cut, or replies 409 with the `stretches` that would go over |
 | `POST /requests/:id/decline` | curators | Declines the request |
+| `POST /series` | researchers | Asks for 1 to 500 `samples` of `core_id`, each an `interval` and a `fraction`, with an optional `purpose` |
+| `GET /series`, `GET /series/:id` | anyone signed in | Shows a researcher their own series, and a curator all. The list takes `?core_id=`, and `?status=` to keep those with a sample in that status |
+| `GET /series/:id/fit` | curators | Says which pending samples fit |
+| `POST /series/:id/approve` | curators | Records a cut for each chosen sample, or for none and replies 409 with the `stretches` that would go over |
+| `POST /series/:id/decline` | curators | Declines each chosen sample |
 | `GET /cores/:id/at-limit` | curators | Lists the stretches with half taken, each with its holders |
 | `GET /cores/:id/cuts` | curators | Lists the cuts and who holds each, by depth. `?top_mm=` and `?bottom_mm=` keep those that overlap |
 | `GET /healthz` | anyone | Says whether the server is up |
 
-Approve and decline take no body, or an empty JSON object, and no query field. Anything else gets 400 and leaves the request pending, so a curator can't approve less than was asked for, or give a reason.
+A request's approve and decline take no body, or an empty JSON object, and no query field. Anything else gets 400 and leaves the request pending, so a curator can't approve less than was asked for, or give a reason.
 
 A body of over 65,536 bytes gets 413, once its sender is known to be allowed on that route.
 
 A list has up to 100 `items`, or fewer with `?limit=`. If it has a `next`, pass that as `?after=` for more. A write that was saved, and is sent again within a day with the same `Idempotency-Key` header, gets its first reply, except that a token is issued afresh.
+
+### Series
+    call $ANN /series --json '{"core_id": 1, "purpose": "pollen", "samples": [
+      {"interval": {"top_mm": 1990, "bottom_mm": 2010}, "fraction": 0.25},
+      {"interval": {"top_mm": 3000, "bottom_mm": 3020}, "fraction": 0.25}]}'
+    call $ADMIN_TOKEN /series/1/fit
+    call $ADMIN_TOKEN /series/1/approve --json '{"only": [4]}'
+    call $ADMIN_TOKEN /series/1/decline -X POST
+
+Going on from the calls above, that cuts the second sample and declines the first, whose fit was:
+
+    {"fits":[4],"blocked":[3],"stretches":[{"top_mm":1990,"bottom_mm":2000}]}
+
+Each sample is an ordinary request with a `series_id`, and can still be decided alone. Their ids rise in the order sent. A series shows how many are `pending`, `approved` and `declined`. It's refused whole if a sample would be, if its samples alone would take more than half anywhere (400 `over_limit`), or if they would pass the 10,000 pending (409 `too_many_pending`).
+
+The fit takes the pending samples in order of id. One `fits` if it leaves half archived beside the core's cuts and the earlier ones that fit, and is otherwise `blocked`. The `stretches` would go over if all were approved. Checking holds nothing back.
+
+Approve and decline decide all the pending samples, or just those in `only`. The first of these that applies refuses the whole call:
+1. 400 for any other body or any query, or an `only` that's empty or null, or repeats an id.
+2. 404 for a series that doesn't exist.
+3. 400 for an id that isn't one of its samples.
+4. 409 `already_decided` for naming a decided sample, or having none pending.
+5. 409 `over_limit` for an approval that doesn't fit.
 
 ### Cores' names
 A core whose name is taken gets 409 `name_taken`. Two names are the same if they differ only in upper and lower case, in white space at either end, or in the kind or amount of white space in a gap between words. Tabs and no-break spaces are white space. A name is stored and shown just as it was sent.
@@ -63,17 +91,20 @@ A database that already has cores with the same name still opens. They stay sepa
 ## What's checked, and how
 **Proved,** for any list of cuts and at every depth. Each proof starts from the rows that a statement returned, and ends where one is sent. The statements themselves are only tested, including which ids and values they're given, and no proof rules out a panic or running out of time.
 - The depths worked out for a refusal are exactly those where more than half would be taken, as whole stretches in order. So there are none if exactly half would be, or for cuts that only touch.
-- The step that records a cut is only reached by approving a pending request, and only if that leaves half archived beside the cuts that were found around it. An approval that succeeds takes that step once, and also the one that marks the request as approved.
-- Declining only marks a pending request as declined, and never records a cut.
-- Once a curator has been let in, and their body and query have been accepted, their approval of a pending request only fails if a statement fails or finds no row, or if the request and the cuts that were found would leave less than half somewhere. In that last case it takes neither step, and the reply that's made of its failure is a 409 whose JSON lists exactly those depths. That the server sends this reply, and the sentence in it, are only tested.
+- The step that records cuts is only reached by approving pending requests, and only if they together leave half archived beside the cuts that were found around them. An approval that succeeds takes that step once, and also the one that marks them as approved.
+- Declining only marks pending requests as declined, and never records a cut.
+- Of a series' samples that were found, a decision takes just those that `only` names, and every one of them, or without it just those that are pending. Choosing them only fails for an id that isn't among them, for naming a decided one, or if there's nothing to decide. Reading `only` from the body, and which status each of those failures gets, are only tested.
+- Once a curator has been let in, and their body and query have been accepted, their approval of a pending request or of chosen samples only fails if a statement fails or misses a row, or if those and the cuts that were found would leave less than half somewhere. In that last case it takes neither step, and the reply that's made of its failure is a 409 whose JSON lists exactly those depths. That the server sends this reply, and the sentence in it, are only tested.
+- A sample is worked out to fit exactly if it leaves half archived beside the cuts and the earlier samples that fit. Those that fit take no depth past half between them. Giving that step a series' pending samples, and listing their ids, are only tested.
 - The stretches worked out as at their limit are exactly those with half taken, among the cuts found along the whole core. A page has every such depth from `after` to its `next`, in whole stretches.
 - The holders worked out for a stretch are exactly the researchers with a cut there. Looking up their names and putting them beside that stretch are only tested.
 
 **Checked by the database** as it runs, whichever route or program writes, and tested with writes that go around the routes:
-- No new cut takes any depth past half. This check shares no code with the proved one.
+- No new cut takes any depth past half. This check shares no code with the proved one. It's made once for the depths that each statement's cuts span, which are noted in the table `cut_span`.
 - A request is inside its core. What it asks for never changes, and it's never deleted.
 - A decision is final. It's in a curator's name, and never in the name of whoever asked.
 - A request has a cut exactly if it's approved. That cut is what was asked for, and is never changed or deleted.
+- A series never changes, and is never deleted. Its samples are its own researcher's, of its own core, and no request moves into or out of one.
 - No new core has the same name as another. That's tried with every letter that has a case, every kind of white space, and curators who act at once.
 - A core never changes, an account only changes its token, and neither is deleted.
 
@@ -81,11 +112,14 @@ The database doesn't know who is really writing. Someone with its password can s
 
 **Only tested:**
 - Curators who act at once can't break the limit, or decide a request twice. That rests on Postgres's serializable transactions, and is tried with simulated crashes and lost replies, and on two real copies of the server.
-- Researchers see only their own requests, and can't approve or decline. Only the admin changes accounts. Each route is tried as each kind of caller.
-- A decision that comes with any other body, or a query, is refused. The step that saves a decision can't be called without that check, and what the check accepts is tried with generated fields.
+- A series is recorded or decided whole or not at all, since each call is one transaction. That's tried with simulated crashes and lost replies, and with curators who act at once.
+- Approving what a fit lists succeeds, if nothing has been decided since.
+- Researchers see only their own requests and series, and can't approve or decline. Only the admin changes accounts. Each route is tried as each kind of caller.
+- A decision that comes with any other body, or a query, is refused. The step that saves a decision can't be called without that check. What it accepts is tried with generated fields.
 - A write that's too large is refused and saves nothing. Each write is tried as each kind of caller, and a researcher's and a curator's are also sent in chunks.
 - Nothing is saved under a token once it has been replaced, and a stream of writes can't keep the admin from replacing it. Each kind of write is tried, with slow bodies and with waits inside its transaction.
-- A researcher is sent the same bytes, on every route, whether another's requests are pending, approved, declined or were never made. Both runs use up the same ids, since their gaps are a known leak. How long a reply takes isn't compared.
-- The replies to approvals, and the report's pages, agree with a plain model that counts each millimetre.
-- Only pending requests count towards a researcher's 10,000, even if several are sent at once.
-- Decisions, reports and lists work on a core with 100,000 cuts. The slowest, a page of stretches with 1,000 holders each, took under a second.
+- A researcher is sent the same bytes, on every route, whether another's requests or series are pending, approved, declined or were never made. Both runs use up the same ids, since their gaps are a known leak. How long a reply takes isn't compared.
+- The replies to approvals, series and their fits, and the report's pages, agree with a plain model that counts each millimetre.
+- Only pending requests count towards a researcher's 10,000, each sample among them, even if several are sent at once.
+- Recording, checking or deciding 500 short samples takes under two seconds on a core with 10,000 cuts, even if half of those run its whole length. Each took under 0.2 s.
+- Decisions, reports, lists and series of 500 work on a core with 100,000 cuts. The slowest, a page of stretches with 1,000 holders each, took under a second.
