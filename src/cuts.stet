@@ -40,6 +40,7 @@ pub fn around(curator: Curator, edit tx: Tx, wanted: [Request]) -> List<Cut> {
   var span = wanted[0].interval
   for done, request in wanted {
     invariant every earlier in wanted[..done] { span.contains(earlier.interval) }
+
     span = span.stretched_over(request.interval)
   }
 

@@ -59,6 +59,7 @@ fn decline(
   call: http.Request,
   body: http.Body,
 ) -> Request {
+  claim cuts.record never called
   claim before decide(_, _, decided, status, _) {
     status == :declined
       and any find_pending(_, _, sought) returned asked { sought == id and decided == [asked] }
@@ -133,6 +134,7 @@ fn decline_series(
   call: http.Request,
   body: http.Body,
 ) -> Series {
+  claim cuts.record never called
   claim before decide(_, _, decided, status, _) {
     status == :declined and any fields.read_choice(_, _) returned choice {
       any find_chosen(_, _, sought, only) returned chosen {

@@ -94,7 +94,9 @@ pub fn which_fit(cuts: [Cut], wanted: [Cut]) -> List<Bool> {
       fits[i] == leaves_half(cuts + marked(wanted[..i], fits[..i]), wanted[i])
     }
 
-    invariant every depth: Int { if taken(cuts, depth) <= 5_000 { level(edges, depth) <= 5_000 } }
+    invariant every depth: Int {
+      if taken(cuts, depth) <= 5_000 { level(edges, depth) <= 5_000 }
+    }
 
     does_fit = has_room(edges, cut)
     if does_fit {

@@ -489,13 +489,18 @@ test "a decision is only saved if nothing came with it, and who is calling is ch
 test "no field, of any name or value, gets a decision saved" (name: Text, value: json.Sample) {
   set_time_limit(5m)
   with_server(() => {
-    _ = ask(add_researcher("Ann"), add_core(), 0, 10, "0.1")
+    ann = add_researcher("Ann")
+    _ = (ask(ann, add_core(), 0, 10, "0.1"), ask_series(ann, 1, pollen))
     body = json.object().put(name, value.tree()).finish()
+    beside_only = json.object().put("only", [2]).put(name, value.tree()).finish()
     for verb in ["approve", "decline"] {
       expect admin().post("/requests/1/{verb}", body).status() == 400
       expect admin().post("/requests/1/{verb}?{name.percent_encode()}=1", "").status() == 400
+      expect admin().post("/series/1/{verb}", beside_only).status() == 400
+      expect admin().post("/series/1/{verb}?{name.percent_encode()}=1", "").status() == 400
     }
 
+    expect counts(admin().get("/series/1")) == (3, 0, 0)
     expect admin().get("/requests/1").text_at("status") == "pending"
   })
 }
