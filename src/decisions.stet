@@ -45,7 +45,10 @@ fn approve(
   }
 
   claim every refusals.over_limit(_, _) returned refusal {
-    fails error.Error(e) and identical(e, refusal)
+    fails error.Error(e)
+      and identical(e, refusal)
+      and cuts.record never called
+      and decide never called
   }
 
   checked = fields.refuse_any(call, body)
@@ -119,7 +122,10 @@ fn approve_series(
   }
 
   claim every refusals.over_limit(_, _) returned refusal {
-    fails error.Error(e) and identical(e, refusal)
+    fails error.Error(e)
+      and identical(e, refusal)
+      and cuts.record never called
+      and decide never called
   }
 
   (only, checked) = fields.read_choice(call, body)

@@ -235,6 +235,8 @@ fn stretches_taking(edges: [Edge], least: Int) -> List<Interval> {
   for done, edge in edges {
     // `total` is what's taken from `reached` down to this edge, and every depth above is settled.
     invariant reached == if done == 0 { 0 } else { edges[done - 1].depth }
+
+    // That's the sum of the changes so far.
     invariant total == edges[..done].sum(each => each.change)
     invariant every depth: Int {
       names(stretches, depth) == (depth < reached and level(edges, depth) >= least)
