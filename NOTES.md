@@ -1,7 +1,7 @@
 # Notes
 
 ## Open questions
-None.
+- Should a researcher see how many requests other people have on a core? The ticket counts "the core's requests" wherever a core is shown, but that would break rule 4, which it doesn't mention. Until the owner says otherwise, a researcher's counts and `?status=` go by their own requests alone.
 
 ## Rules that must always hold
 1. At least half the cross section stays archived at every depth of every core, even when curators approve at the same moment.
@@ -18,6 +18,8 @@ None.
 12. A write that's too large is refused with a 4xx, and saves nothing.
 13. A call that records or decides a series saves all that it asked for or nothing, even if curators act at once or the server stops midway.
 14. Approving just the samples that a series' `fits` lists succeeds, if there are any and nothing has been decided since.
+15. When a core is looked up or listed, no request is counted twice, or under a status that it no longer has.
+16. `GET /cores?status=` lists a core, once, exactly if the count that it shows for that status is above 0.
 
 ## Other rules
 - A request for more than half, or for depths outside its core, gets 400 at once, since it could never be approved.
@@ -29,6 +31,9 @@ None.
 - A cut that has been made counts for good, even if its sample comes back or it was approved by mistake.
 - Curators don't request samples. Someone who does both jobs needs two accounts, and nothing knows that those are one person. The admin can issue a token for anyone's account, and so ask in their name.
 - Another researcher's request or series gets 404, as if it didn't exist. Ids are given out in order, and their gaps may show roughly how many others there are. A series' samples needn't have consecutive ids.
+- A core's counts are of the requests that the caller may see: everyone's for a curator, and their own for a researcher. Each sample of a series is one request, and the series adds nothing.
+- An empty `?status=` gets 400 on `GET /cores`, as any other unknown value does. The lists of requests and series take it as no filter.
+- A `POST /cores` that's repeated under its `Idempotency-Key` gets its first reply, so its counts are 0, or missing if that reply was made before cores had counts.
 - Holders are given both for each stretch at its limit, and for the whole core.
 - A stretch is at its limit when exactly half is taken. Neighbouring ones are reported as one, with everyone who has a cut in any part of it.
 - A page of those has the stretches that end below `after`. So one that has grown since the last page is shown again, whole.
