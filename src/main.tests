@@ -81,7 +81,8 @@ test "only the admin makes accounts and tokens, and no stored token is the admin
 test "curators record cores, and researchers look them up" {
   with_server(() => {
     (ann, cy) = (add_researcher("Ann"), add_curator("Cy"))
-    core = `{"id":1,"name":"KTB-1","interval":{"top_mm":1000,"bottom_mm":9000}}`
+    core = `{"id":1,"name":"KTB-1","interval":{"top_mm":1000,"bottom_mm":9000},`
+      + `"pending":0,"approved":0,"declined":0}`
     expect record_core(cy, "KTB-1", 1000, 9000).body == core
     expect ann.get("/cores/1").body == core and ann.get("/cores").json_at("items") == "[{core}]"
     expect ann.get("/cores/2").status() == 404 and anonymous().get("/cores").status() == 401
@@ -246,8 +247,10 @@ test "twins in an older database stay separate cores, and one more spelling is r
     """
   test_db.run(main, database.Migrations.steps[..27], inserts: [twins], () => {
     expect admin().get("/cores").json_at("items")
-      == `[{"id":1,"name":"KTB-1","interval":{"top_mm":0,"bottom_mm":9000}},`
-        + `{"id":2,"name":"ktb-1","interval":{"top_mm":0,"bottom_mm":9000}}]`
+      == `[{"id":1,"name":"KTB-1","interval":{"top_mm":0,"bottom_mm":9000},`
+        + `"pending":1,"approved":0,"declined":0},`
+        + `{"id":2,"name":"ktb-1","interval":{"top_mm":0,"bottom_mm":9000},`
+        + `"pending":1,"approved":0,"declined":0}]`
     for id in [1, 2] {
       expect approve(admin(), id).status() == 200
       expect admin().get("/cores/{id}/cuts").int_at("items.size") == 1
@@ -705,7 +708,7 @@ test "whatever fails, one of two rival approvals is saved, and its curator's ret
 
 fn add_9m_core() -> Int { record_core(admin(), "KTB-1", 0, 9000).int_at("id") }
 
-// How many of a series' samples are pending, approved and declined.
+// How many of a series' samples, or of a core's requests, are pending, approved and declined.
 fn counts(reply: Reply) -> (Int, Int, Int) {
   (reply.int_at("pending"), reply.int_at("approved"), reply.int_at("declined"))
 }
@@ -1132,6 +1135,95 @@ test "whatever fails, a series is approved or declined whole or not at all" {
 
     retries = [approve_series(cy, 1), decline_series(di, 1)]
     expect retries.map(reply => reply.status()) == if now.2 == 0 { [200, 409] } else { [409, 200] }
+  })
+}
+
+// ## Counting a core's requests
+
+// A core's id, and how many of its requests are pending, approved and declined.
+type Tally = (Int, (Int, Int, Int))
+
+fn tallies_in(page: Reply) -> List<Tally> {
+  List.filled_by(page.int_at("items.size"), i => {
+    at = ["id", "pending", "approved", "declined"].map(field => page.int_at("items.{i}.{field}"))
+    (at[0], (at[1], at[2], at[3]))
+  })
+}
+
+// Returns the counts of the only core, which has to be listed just as it's looked up.
+fn core_counts(client: TestClient) -> (Int, Int, Int) {
+  shown = client.get("/cores/1")
+  expect client.get("/cores").json_at("items") == "[{shown.body}]"
+  counts(shown)
+}
+
+test "a new core has no requests in any status" {
+  with_server(() => {
+    cy = add_curator("Cy")
+    recorded = record_core(cy, "KTB-1", 0, 9000)
+    expect recorded.status() == 201 and counts(recorded) == (0, 0, 0)
+    expect core_counts(cy) == (0, 0, 0)
+  })
+}
+
+test "a core's counts follow each decision, and a researcher's are of their own requests" {
+  with_server(() => {
+    (ann, bo, cy) = (add_researcher("Ann"), add_researcher("Bo"), add_curator("Cy"))
+    core = add_9m_core()
+    _ = ask(ann, core, 1000, 2000, "0.5")
+    _ = (ask(bo, core, 1500, 2500, "0.25"), ask(bo, core, 4000, 4100, "0.25"))
+    expect core_counts(cy) == (3, 0, 0)
+
+    expect approve(cy, 1).status() == 200 and core_counts(cy) == (2, 1, 0)
+    expect is_refused(approve(cy, 2), 409, "over_limit") and core_counts(cy) == (2, 1, 0)
+    expect decline(cy, 2).status() == 200 and core_counts(cy) == (1, 1, 1)
+    expect [admin(), ann, bo].map(core_counts) == [(1, 1, 1), (0, 1, 0), (1, 0, 1)]
+  })
+}
+
+test "each sample counts as one of its core's requests, and its series adds nothing" {
+  with_server(() => {
+    (ann, cy, core) = (add_researcher("Ann"), add_curator("Cy"), add_9m_core())
+    _ = ask_series(ann, core, List.filled_by(5, i => (1000 * i, 1000 * i + 1000, "0.25")))
+    _ = ask(ann, core, 6000, 7000, "0.25")
+    expect core_counts(cy) == (6, 0, 0)
+
+    expect approve_series(cy, 1, only([1, 2])).status() == 200
+    expect counts(decline_series(cy, 1)) == (0, 2, 3)
+    expect core_counts(cy) == (1, 2, 3) and core_counts(ann) == (1, 2, 3)
+  })
+}
+
+test "an older database's requests count, and one that's sent again under its key counts once" {
+  rows: Sql = """
+    insert into account (name, role) values ('Ann', 'researcher');
+    insert into core (name, top_mm, bottom_mm) values ('KTB-1', 0, 9000);
+    insert into series (researcher_id, core_id, purpose) values (2, 1, '');
+    insert into sample_request (
+      researcher_id, core_id, top_mm, bottom_mm, fraction, purpose, series_id)
+    select 2, 1, i, i + 1, 0.25, '', case when i > 3 then 1 end from generate_series(1, 6) i;
+    update sample_request set status = 'declined', decided_by = 1, decided_at = now()
+    where series_id = 1;
+    with approved as (
+      update sample_request set status = 'approved', decided_by = 1, decided_at = now()
+      where id = 1 returning *)
+    insert into cut select id, researcher_id, core_id, top_mm, bottom_mm, fraction from approved
+    """
+  test_db.run(main, database.Migrations.steps[..41], inserts: [rows], () => {
+    (ann, cy) = (with_key(sign_in("Ann", 2)), add_curator("Cy"))
+    expect core_counts(cy) == (2, 1, 3)
+
+    for _ in 0..2 { expect ask(ann, 1, 100, 200, "0.25").status() == 201 }
+    expect core_counts(cy) == (3, 1, 3)
+  })
+}
+
+test "a core that's recorded again under its key gets its first reply, whatever was asked since" {
+  with_server(() => {
+    cy = with_key(add_curator("Cy"))
+    first = record_core(cy, "KTB-1", 0, 9000)
+    expect ask(add_researcher("Ann"), 1, 0, 10, "0.1").status() == 201
+    expect record_core(cy, "KTB-1", 0, 9000).body == first.body
   })
 }
 
