@@ -10,6 +10,7 @@ import server/verbs { Verbs }
 import ./access { ActingCurator, Core, Login, Requests }
 import ./fields { Name, Paging }
 import ./measures { Interval }
+import ./requests { Status }
 
 pub fn add_routes(edit router: http.Router<Login>) {
   router.change("POST /cores", add_core)
@@ -61,9 +62,25 @@ fn with_counts(edit tx: Tx, shown: [Core], asked: sql.Rows<Requests>) -> List<Co
   })
 }
 
-fn list_cores(user: MaybeStaff<Login>, edit tx: Tx, paging: Paging) -> Page<CountedCore> {
-  page = tx.page<Core>(access.cores(), "id", paging.page())
-  Page { items: with_counts(edit tx, page.items, access.visible_requests(user)), next: page.next }
+data Filter { status: Status? = none }
+Filter is http.Query { null_is_none = false }
+
+// The page and its counts are read from one snapshot, so they agree.
+fn list_cores(
+  user: MaybeStaff<Login>,
+  edit tx: Tx,
+  filter: Filter,
+  paging: Paging,
+) -> Page<CountedCore> {
+  asked = access.visible_requests(user)
+  var rows = access.cores()
+  if filter.status is some(status) {
+    rows =
+      rows.where("exists (select 1 from {asked} where core_id = core.id and status = {status})")
+  }
+
+  page = tx.page<Core>(rows, "id", paging.page())
+  Page { items: with_counts(edit tx, page.items, asked), next: page.next }
 }
 
 fn show_core(user: MaybeStaff<Login>, edit tx: Tx, id: Int) -> CountedCore {

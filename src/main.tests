@@ -1150,10 +1150,16 @@ fn tallies_in(page: Reply) -> List<Tally> {
   })
 }
 
-// Returns the counts of the only core, which has to be listed just as it's looked up.
+// Returns the counts of the only core. It has to be listed just as it's looked up, with no query
+// and under each status whose count is above 0, and under no other.
 fn core_counts(client: TestClient) -> (Int, Int, Int) {
   shown = client.get("/cores/1")
   expect client.get("/cores").json_at("items") == "[{shown.body}]"
+  for status in Fate.all {
+    listed: Text = if shown.int_at(status.name) > 0 { "[{shown.body}]" } else { "[]" }
+    expect client.get("/cores?status={status}").json_at("items") == listed
+  }
+
   counts(shown)
 }
 
@@ -1191,6 +1197,41 @@ test "each sample counts as one of its core's requests, and its series adds noth
     expect approve_series(cy, 1, only([1, 2])).status() == 200
     expect counts(decline_series(cy, 1)) == (0, 2, 3)
     expect core_counts(cy) == (1, 2, 3) and core_counts(ann) == (1, 2, 3)
+  })
+}
+
+test "cores are listed in pages, by what has become of their requests" {
+  with_server(() => {
+    (ann, cy) = (add_researcher("Ann"), add_curator("Cy"))
+    ids = ["P", "Q", "R", "S", "T"].map(name => record_name(name).int_at("id"))
+    (p, q, r, t) = (ids[0], ids[1], ids[2], ids[4])
+    for core in [p, r, r, t] { _ = ask(ann, core, 0, 10, "0.25") }
+    expect sample(ann, q, 0, 10, "0.25").status() == 200
+
+    first = cy.get("/cores?status=pending&limit=2")
+    expect tallies_in(first) == [(p, (1, 0, 0)), (r, (2, 0, 0))]
+    last = cy.get("/cores?status=pending&limit=2&after={first.text_at("next")}")
+    expect ids_in(last) == [t] and not last.contains(`"next"`)
+    expect ids_in(cy.get("/cores?status=approved")) == [q]
+
+    expect decline(cy, 1).status() == 200
+    expect ids_in(cy.get("/cores?status=pending")) == [r, t]
+    expect ids_in(cy.get("/cores?status=declined")) == [p]
+    whole = cy.get("/cores")
+    expect ids_in(whole) == ids and tallies_in(whole)[3].1 == (0, 0, 0)
+  })
+}
+
+test "cores aren't listed by an unknown status or for a stranger, and no count can be sent in" {
+  with_server(() => {
+    cy = add_curator("Cy")
+    for value in ["waiting", "", "Pending", "pending,approved"] {
+      expect cy.get("/cores?status={value}").status() == 400
+    }
+
+    expect anonymous().get("/cores?status=pending").status() == 401
+    counted = `{"name":"KTB-1","interval":{"top_mm":0,"bottom_mm":9000},"pending":3}`
+    expect cy.post("/cores", counted).status() == 400 and ids_in(cy.get("/cores")).is_empty()
   })
 }
 
@@ -1825,6 +1866,7 @@ test "nothing that Bo is sent depends on whether Ann has requests, or on their f
     }
 
     worlds.also_get(Fate.all.map(status => "/requests?core_id={core}&status={status}"))
+    worlds.also_get(Fate.all.map(status => "/cores?status={status}"))
   })
 }
 
@@ -1863,6 +1905,7 @@ test "nothing that Bo is sent depends on whether Ann has a series, or on its fat
     _ = ask_series(with_key(bo), core, end_to_end(2, "0.5"))
     _ = ask_series(bo, core, [(0, 20, "0.5"), (5, 10, "0.1")])
     worlds.also_get(Fate.all.map(status => "/series?core_id={core}&status={status}"))
+    worlds.also_get(Fate.all.map(status => "/cores?status={status}"))
   })
 }
 
