@@ -1235,6 +1235,32 @@ test "cores aren't listed by an unknown status or for a stranger, and no count c
   })
 }
 
+test "cores that are read while curators decide have each request once, and fit their filter" (
+  delay: Millis,
+) {
+  set_time_limit(5m)
+  with_server(() => {
+    (ann, cy, di, core) = (add_researcher("Ann"), add_curator("Cy"), add_curator("Di"), add_core())
+    _ = (ask_series(ann, core, pollen), ask(ann, core, 0, 10, "0.1"))
+    possible = [(4, 0, 0), (1, 3, 0), (3, 0, 1), (0, 3, 1)]
+
+    _ = tasks.map_index(12, i => {
+      wait(Duration.from_ms(if i < 2 { delay } else { 5 * i }))
+      match i {
+        0 => expect approve_series(cy, 1).status() == 200
+        1 => expect decline(di, 4).status() == 200
+        else => {
+          listed = tallies_in(admin().get("/cores?status=pending"))
+          expect listed.size <= 1 and listed.all(((_, now)) => possible.has(now) and now.0 > 0)
+          expect possible.has(counts(admin().get("/cores/{core}")))
+        }
+      }
+    })
+
+    expect core_counts(cy) == (0, 3, 1)
+  })
+}
+
 test "an older database's requests count, and one that's sent again under its key counts once" {
   rows: Sql = """
     insert into account (name, role) values ('Ann', 'researcher');
@@ -2088,5 +2114,65 @@ test "series, their fits and their decisions agree with a plain model" (rounds: 
     for at, pending in all_pending { _ = expect_fit(at + 1, taken, pending) }
     expect ids_in(admin().get("/requests?status=approved")) == cut_ids.sorted()
     expect cut_count() == cut_ids.size
+  })
+}
+
+// A model of the cores' counts, which is just a list of what was asked for and what became of it.
+type CoreId = Int where 1 <= it <= 4
+
+data Asked { who: OneOfTwo, core_id: CoreId, is_pair: Bool, fate: Fate }
+
+fn Asked.play(self, client: TestClient) {
+  path = if @is_pair {
+    "/series/{ask_series(client, @core_id, end_to_end(2, "0.01")).int_at("id")}"
+  } else {
+    "/requests/{ask(client, @core_id, 0, 10, "0.01").int_at("id")}"
+  }
+
+  match @fate {
+    :pending => {}
+    :approved => expect admin().post("{path}/approve", "").status() == 200
+    :declined => expect admin().post("{path}/decline", "").status() == 200
+  }
+}
+
+fn number_of(seen: [Asked], core_id: Int, fate: Fate) -> Int {
+  seen
+    .filter(one => one.core_id == core_id and one.fate == fate)
+    .sum(one => if one.is_pair { 2 } else { 1 })
+}
+
+fn tally_of(seen: [Asked], id: Int) -> Tally {
+  numbers = Fate.all.map(fate => number_of(seen, id, fate))
+  (id, (numbers[0], numbers[1], numbers[2]))
+}
+
+// Follows a list of cores to its end, in pages of two.
+fn expect_cores(client: TestClient, query: Str, wanted: [Tally], after: Str = "") {
+  page = client.get("/cores?limit=2&after={after}{query}")
+  expect tallies_in(page) == wanted.first_items(2) and page.contains(`"next"`) == (wanted.size > 2)
+  if wanted.size > 2 {
+    expect_cores(client, query, wanted[2..], page.text_at("next"))
+  }
+}
+
+fn expect_counts(client: TestClient, seen: [Asked]) {
+  whole = [1, 2, 3, 4].map(id => tally_of(seen, id))
+  for (id, wanted) in whole { expect counts(client.get("/cores/{id}")) == wanted }
+  expect_cores(client, "", whole)
+  for fate in Fate.all {
+    expect_cores(client, "&status={fate}", whole.filter(((id, _)) => number_of(seen, id, fate) > 0))
+  }
+}
+
+test "each caller's counts and lists of cores agree with a plain model" (history: [Asked; 10]) {
+  set_time_limit(5m)
+  with_server(() => {
+    researchers = [add_researcher("Ann"), add_researcher("Bo")]
+    for id in 1..=4 { _ = add_core("KTB-{id}") }
+    for asked in history { asked.play(researchers[asked.who]) }
+
+    expect_counts(add_curator("Cy"), history)
+    for who, client in researchers { expect_counts(client, history.filter(one => one.who == who)) }
   })
 }
