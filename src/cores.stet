@@ -46,6 +46,22 @@ data Tally is Row { core_id: Int, counts: Counts }
 // One pass counts for all of the cores. With a subquery for each, Postgres may read the whole table
 // once a core, if most requests are on a few of them.
 fn with_counts(edit tx: Tx, shown: [Core], asked: sql.Rows<Requests>) -> List<CountedCore> {
+  // Each core is kept, in its place, with its own row's counts, or with zeros if it has no row.
+  claim if succeeds {
+    any Tx.all<Tally>(_, _) returned found {
+      result.size == shown.size and every i in 0..shown.size {
+        result[i].core.value == shown[i]
+          and if found.any(tally => tally.core_id == shown[i].id.value) {
+            found.any(
+              tally => tally.core_id == shown[i].id.value and tally.counts == result[i].counts.value
+            )
+          } else {
+            result[i].counts.value == Counts { pending: 0, approved: 0, declined: 0 }
+          }
+      }
+    }
+  }
+
   ids = shown.map(core => core.id.value)
   tallies = tx.all<Tally>("""
     select core_id,
