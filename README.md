@@ -38,7 +38,7 @@ Depths are whole millimetres down the borehole. A fraction is of the whole cross
 | `POST /accounts/:id/token` | admin | Issues a token, which is shown once, and ends the account's last one |
 | `GET /accounts` | curators | Lists the accounts |
 | `POST /cores` | curators | Records a core's `name` and `interval` |
-| `GET /cores`, `GET /cores/:id` | anyone signed in | Shows cores |
+| `GET /cores`, `GET /cores/:id` | anyone signed in | Shows cores, with counts of their requests. The list takes `?status=` to keep those with a request in that status |
 | `POST /requests` | researchers | Asks for a `fraction` of an `interval` of `core_id`, with an optional `purpose` |
 | `GET /requests`, `GET /requests/:id` | anyone signed in | Shows a researcher their own requests, and a curator all. The list takes `?core_id=`, `?series_id=` and `?status=` (pending, approved or declined) |
 | `POST /requests/:id/approve` | curators | Records the cut, or replies 409 with the `stretches` that would go over |
@@ -81,6 +81,17 @@ Approve and decline decide all the pending samples, or just those in `only`. The
 4. 409 `already_decided` for naming a decided sample, or having none pending.
 5. 409 `over_limit` for an approval that doesn't fit.
 
+### Cores with requests waiting
+    call $ADMIN_TOKEN '/cores?status=pending'
+
+Going on from the calls above, the reply is:
+
+    {"items":[{"id":1,"name":"KTB-1","interval":{"top_mm":0,"bottom_mm":9000},"pending":1,"approved":2,"declined":1}]}
+
+A core shows how many of its requests are now `pending`, `approved` and `declined`, counting each sample of a series as one. `?status=` keeps the cores whose count for that status is above 0, and any value but those three gets 400. `GET /requests?core_id=1&status=pending` then lists what's waiting.
+
+**A curator's counts are of everyone's requests, and a researcher's are of their own.** So a researcher's `?status=` lists only the cores on which they have such a request.
+
 ### Cores' names
 A core whose name is taken gets 409 `name_taken`. Two names are the same if they differ only in upper and lower case, in white space at either end, or in the kind or amount of white space in a gap between words. Tabs and no-break spaces are white space. A name is stored and shown just as it was sent.
 
@@ -98,6 +109,7 @@ A database that already has cores with the same name still opens. They stay sepa
 - A sample is worked out to fit exactly if it leaves half archived beside the cuts and the earlier samples that fit. Those that fit take no depth past half between them. Giving that step a series' pending samples, and listing their ids, are only tested.
 - The stretches worked out as at their limit are exactly those with half taken, among the cuts found along the whole core. A page has every such depth from `after` to its `next`, in whole stretches.
 - The holders worked out for a stretch are exactly the researchers with a cut there. Looking up their names and putting them beside that stretch are only tested.
+- Adding counts to cores keeps each core as it is and in its place, and gives it the counts that were found under its id, or zeros if none were. The counting itself, and `?status=`, are only tested.
 
 **Checked by the database** as it runs, whichever route or program writes, and tested with writes that go around the routes:
 - No new cut takes any depth past half. This check shares no code with the proved one. It's made once for the depths that each statement's cuts span, which are noted in the table `cut_span`.
@@ -120,6 +132,8 @@ The database doesn't know who is really writing. Someone with its password can s
 - Nothing is saved under a token once it has been replaced, and a stream of writes can't keep the admin from replacing it. Each kind of write is tried, with slow bodies and with waits inside its transaction.
 - A researcher is sent the same bytes, on every route, whether another's requests or series are pending, approved, declined or were never made. Both runs use up the same ids, since their gaps are a known leak. How long a reply takes isn't compared.
 - The replies to approvals, series and their fits, and the report's pages, agree with a plain model that counts each millimetre.
+- A core's counts, and the pages of cores under each `?status=`, agree with a plain list of the requests, for curators and for researchers. A page and its counts are read at one moment, which is tried while curators decide.
+- A page of 100 cores takes under two seconds with 100,000 requests, whether they're spread evenly or all on one core. The slowest took 0.7 s.
 - Only pending requests count towards a researcher's 10,000, each sample among them, even if several are sent at once.
 - Recording, checking or deciding 500 short samples takes under two seconds on a core with 10,000 cuts, even if half of those run its whole length. Each took under 0.2 s.
 - Decisions, reports, lists and series of 500 work on a core with 100,000 cuts. The slowest, a page of stretches with 1,000 holders each, took under a second.
