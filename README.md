@@ -100,16 +100,21 @@ A core whose name is taken gets 409 `name_taken`. Two names are the same if they
 A database that already has cores with the same name still opens. They stay separate cores, each with its own requests, cuts and limit, and one more spelling of their name is refused.
 
 ## What's checked, and how
-**Proved,** for any list of cuts and at every depth. Each proof starts from the rows that a statement returned, and ends where one is sent. The statements themselves are only tested, including which ids and values they're given, and no proof rules out a panic or running out of time.
-- The depths worked out for a refusal are exactly those where more than half would be taken, as whole stretches in order. So there are none if exactly half would be, or for cuts that only touch.
-- The step that records cuts is only reached by approving pending requests, and only if they together leave half archived beside the cuts that were found around them. An approval that succeeds takes that step once, and also the one that marks them as approved.
-- Declining only marks pending requests as declined, and never records a cut.
-- Of a series' samples that were found, a decision takes just those that `only` names, and every one of them, or without it just those that are pending. Choosing them only fails for an id that isn't among them, for naming a decided one, or if there's nothing to decide. Reading `only` from the body, and which status each of those failures gets, are only tested.
-- Once a curator has been let in, and their body and query have been accepted, their approval of a pending request or of chosen samples only fails if a statement fails or misses a row, or if those and the cuts that were found would leave less than half somewhere. In that last case it takes neither step, and the reply that's made of its failure is a 409 whose JSON lists exactly those depths. That the server sends this reply, and the sentence in it, are only tested.
-- A sample is worked out to fit exactly if it leaves half archived beside the cuts and the earlier samples that fit. Those that fit take no depth past half between them. Giving that step a series' pending samples, and listing their ids, are only tested.
-- The stretches worked out as at their limit are exactly those with half taken, among the cuts found along the whole core. A page has every such depth from `after` to its `next`, in whole stretches.
-- The holders worked out for a stretch are exactly the researchers with a cut there. Looking up their names and putting them beside that stretch are only tested.
-- Adding counts to cores keeps each core as it is and in its place, and gives it the counts that were found under its id, or zeros if none were. The counting itself, and `?status=`, are only tested.
+**Proved,** for any list of cuts and at every depth. The proofs go by the rows that the database returns. That the SQL finds and saves the right rows is only tested, and no proof rules out a panic or running out of time.
+
+These are proved of the routes, once the caller has been let in and their body and query have been read:
+- Cuts are only made by approving pending requests, and only if those together leave half archived beside the core's cuts. An approval that succeeds records its cuts once, and marks its requests as approved.
+- Declining only marks pending requests as declined, and never makes a cut.
+- A decision on a series takes exactly the samples that `only` names, or without it those that are pending. That choice is only refused for an id that isn't in the series, for a sample that's already decided, or if there's nothing to decide. Which status each of those gets is only tested.
+- Approving pending requests that fit is never refused, unless the database fails or misses a row. Reading a series back for the reply is only tested.
+- An approval that doesn't fit saves nothing. Its reply is a 409 whose `stretches` are exactly the depths where more than half would be taken, whole and in order. Exactly half may be taken, and cuts that only touch don't overlap. Sending that reply, and the sentence in it, are only tested.
+- The stretches reported as at their limit are exactly those with half taken. A page has every such depth from `after` to its `next`, in whole stretches.
+
+These are proved of a calculation alone. That its route gives it the right cuts, samples or cores, and uses its answer, is only tested:
+- In a series' fit, a sample fits exactly if it leaves half archived beside the cuts and the earlier samples that fit. Those that fit take no depth past half between them.
+- The `stretches` of a fit, and of a new series that asks for too much, are exactly the depths where more than half would be taken.
+- A stretch's holders are exactly the researchers with a cut there.
+- Each core is paired with the counts found under its own id, or with zeros if there are none. The counting itself, whose requests are counted, and `?status=` are only tested.
 
 **Checked by the database** as it runs, whichever route or program writes, and tested with writes that go around the routes:
 - No new cut takes any depth past half. This check shares no code with the proved one. It's made once for the depths that each statement's cuts span, which are noted in the table `cut_span`.
