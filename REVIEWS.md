@@ -39,3 +39,31 @@ In a scratch copy, all 74 claims were still proved with these slips in it. The c
 - Each stretch's holders are worked out from no cuts.
 - `GET /cores/:id` always shows zeros.
 - Approving a series that fits fails, when the series is read back for the reply.
+
+## 2027-01-06, a second review, of commit 6ac532a
+
+### Bugs
+None new. The code hasn't changed, so the bug above is still open.
+
+### For the owner to decide
+Each of these was seen, and none is counted as a bug. The first four can cost rock.
+1. **A curator who pages while a series is being saved can see just part of it, and then approve it all.** While Ann's series of 500 was being saved, Bo sent two requests, and a curator read the first page of `GET /requests?core_id=…&limit=1`. Following `next` to the end showed 202 of her samples in one run, 32 in another and none in others, with no hint of the rest. With pages of 100 a whole series was missed too. Approving it with no body cut all 500. The window is a fraction of a second, and a fresh listing has everything. Should README.md warn of that, and advise `only`?
+2. **A Greek name in capitals is another core.** Greek drops its accents in capitals, so "Πάρος 1" is written "ΠΑΡΟΣ 1". Both got 201, and half of the same metre was cut under each. README.md says that an accent makes another core, but NOTES.md says that names which match in capitals are the same. Full-width "ＫＴＢ" and Cyrillic "КТВ" aren't "KTB" either, and a name of just U+200B is accepted.
+3. **An upgrade doesn't tell anyone of twins.** A database from the first build had "KTB-1" and "ktb-1 ". They stayed separate, as README.md says, and half of the same metre was then cut under each. Nothing in the log names them.
+4. **Restoring a backup forgets later cuts, and brings back replaced tokens.** After `pg_restore`, a curator who had been shut out since the backup approved half of a metre that had also been cut since. README.md doesn't say what to do again after a restore.
+5. **Sixths don't add up to half.** Of three requests for 0.1667, the third is refused. Three of 0.1666 are approved, but their stretch isn't reported as at its limit, although real sixths would leave nothing more to take.
+6. **Gaps in ids can give an exact count.** Bo's requests got the ids 9 and 47, around Ann's series of 37. NOTES.md says "roughly". He doesn't learn whose they are, or on which core.
+7. **A list ignores a filter that it doesn't know.** A curator's `GET /requests?researcher_id=3` and `?core=2` list every request, and `GET /cores/1/at-limit?top_mm=250` every stretch, each with 200. Should those get 400?
+
+### Tried, with nothing wrong
+- Upgrading databases made by the builds of 1b3da2c, 40e25f5 and d340e27, with the old build still serving. The first two upgrades were killed partway, and three copies were then started at once. Tokens, cursors, cuts and replies kept under an `Idempotency-Key` all carried over.
+- Replacing a token 30 times, each under 12 writers on two copies. Nothing was saved after the admin's reply. A write with half its body sent got 401, and ten replacements at once left one working token.
+- Ending every database connection 24 times, while 200 series were sent and approved with retries under their keys. There were exactly 10,000 requests and cuts.
+- A route's approval racing one made in SQL, at each isolation level, with deferred and immediate constraints. Just one was saved each time.
+- `pg_dump` and `pg_restore`. The requests, the limit and the taken names survived.
+- 20 curators each approving a series of 500 at once, on one core with over 86,000 cuts: all got 200, the last after 12 s. Large approvals beside a stream of small ones, and 200 calls at once from one account, got no 503.
+- Each status filter of the lists, for four callers, with 100,000 requests mostly on one core: 1.3 s at worst with stale statistics, and under 0.1 s with fresh ones.
+- An `only` sent in chunks, as plain text, gzipped or cut short. None was taken for "approve all". Nor does `GET` or `HEAD` approve.
+- Full pages of the longest purposes, in control characters, quotes and emoji. Windows that only touch a cut. Final sigma, iota below, ligatures, Georgian and Hangul in names.
+
+What README.md calls proved wasn't checked again, as the issue asked.
