@@ -1138,6 +1138,78 @@ test "whatever fails, a series is approved or declined whole or not at all" {
   })
 }
 
+// ## A series is listed whole or not at all
+
+// Runs a scene with Ann, Bo and two cores, in which `hold_up` can stop a write between one sample
+// and the next.
+fn with_gates(scene: fn()) {
+  // While an index fits on one page, writes that overlap conflict and are run again, which hides
+  // their races. These requests are taken back, but they leave each researcher pages of their own.
+  rows: Sql = """
+    insert into account (name, role) values ('Ann', 'researcher'), ('Bo', 'researcher');
+    insert into core (name, top_mm, bottom_mm) values ('KTB-1', 0, 9000), ('KTB-2', 0, 9000);
+    do $$ begin
+      insert into sample_request
+      select i, 2 + i % 2, 1, 0, 10, 0.1, '' from generate_series(1, 4000) i;
+      raise 'take them back';
+    exception when raise_exception then
+    end $$
+    """
+  gates: Sql = """
+    create function pass_gate() returns trigger language plpgsql as $$
+    begin
+      perform pg_advisory_xact_lock_shared(-1, new.top_mm::int);
+      return new;
+    end $$;
+    create trigger pass_gate before insert on sample_request
+      for each row execute function pass_gate()
+    """
+  test_db.run(main, database.Migrations.steps, inserts: [rows, gates], scene)
+}
+
+// Keeps any request that starts at this depth from being added.
+fn hold_up(top_mm: Int, time: Duration) {
+  with db.Pool = db.new_pool(), db.Db = test_db.of_scene() {
+    db.transaction_no_retry(tx => {
+      _ = tx.one<Text>("select pg_advisory_xact_lock(-1, {top_mm}::int)::text")
+      wait(time)
+    })
+  }
+}
+
+// Returns the ids in a page of the list at `path`, and in all the pages after it.
+fn ids_to_the_end(client: TestClient, path: Str, page: Reply) -> List<Int> {
+  if not page.contains(`"next"`) { return ids_in(page) }
+  ids_in(page) + ids_to_the_end(client, path, client.get("{path}&after={page.text_at("next")}"))
+}
+
+test "a listing that begins while a series is being saved has all of its samples or none" {
+  (filter, bos_core) = each(("core_id=1", 1), ("", 2))
+  with_gates(() => {
+    (ann, bo, cy) = (sign_in("Ann", 2), sign_in("Bo", 3), add_curator("Cy"))
+    path = "/requests?{filter}"
+
+    (_, asked, first) = tasks.all(
+      () => hold_up(4800, 1s),
+      () => {
+        wait(100ms)
+        ask_series(ann, 1, end_to_end(500, "0.5"))
+      },
+      () => {
+        wait(500ms)
+        for _ in 0..2 { expect ask(bo, bos_core, 0, 10, "0.1").status() == 201 }
+        cy.get("{path}&limit=1")
+      },
+    )
+
+    expect asked.status() == 201
+    bos = ids_in(bo.get("/requests"))
+    anns_seen = ids_to_the_end(cy, path, first).count(id => not bos.has(id))
+    expect anns_seen == 0 or anns_seen == 500
+    expect ids_to_the_end(cy, path, cy.get(path)).size == 502
+  })
+}
+
 // ## Counting a core's requests
 
 // A core's id, and how many of its requests are pending, approved and declined.
