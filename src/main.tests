@@ -1140,17 +1140,17 @@ test "whatever fails, a series is approved or declined whole or not at all" {
 
 // ## A series is listed whole or not at all
 
-// Runs a scene with Ann, Bo and two cores, in which `hold_up` can stop a write between one sample
-// and the next.
+// Runs a scene with four researchers and two cores, in which `hold_up` can stop a write between one
+// sample and the next.
 fn with_gates(scene: fn()) {
   // While an index fits on one page, writes that overlap conflict and are run again, which hides
   // their races. These requests are taken back, but they leave each researcher pages of their own.
   rows: Sql = """
-    insert into account (name, role) values ('Ann', 'researcher'), ('Bo', 'researcher');
+    insert into account (name, role) select unnest(array['Ann', 'Bo', 'Flo', 'Gus']), 'researcher';
     insert into core (name, top_mm, bottom_mm) values ('KTB-1', 0, 9000), ('KTB-2', 0, 9000);
     do $$ begin
       insert into sample_request
-      select i, 2 + i % 2, 1, 0, 10, 0.1, '' from generate_series(1, 4000) i;
+      select i, 2 + i % 4, 1, 0, 10, 0.1, '' from generate_series(1, 6000) i;
       raise 'take them back';
     exception when raise_exception then
     end $$
@@ -1207,6 +1207,83 @@ test "a listing that begins while a series is being saved has all of its samples
     anns_seen = ids_to_the_end(cy, path, first).count(id => not bos.has(id))
     expect anns_seen == 0 or anns_seen == 500
     expect ids_to_the_end(cy, path, cy.get(path)).size == 502
+  })
+}
+
+type OneToThree = Int where 1 <= it <= 3
+
+// A request, or a series of several samples. A slow one is held up at its first.
+data Sending { core: OneOfTwo, size: OneToThree, is_slow: Bool }
+
+fn Sending.send(self, client: TestClient, top_mm: Int) -> Reply {
+  if @size == 1 { return ask(client, @core + 1, top_mm, top_mm + 10, "0.1") }
+  ask_series(client, @core + 1, end_to_end(@size, "0.1", from: top_mm))
+}
+
+data Stored is sql.Row { id: Int, researcher_id: Int, core_id: Int, series_id: Int? }
+
+fn stored_requests() -> List<Stored> {
+  with db.Pool = db.new_pool(), db.Db = test_db.of_scene() {
+    db.all<Stored>("select id, researcher_id, core_id, series_id from sample_request order by id")
+  }
+}
+
+table Listing | filter: Str {
+  everything  | ""
+  by_core     | "core_id=1"
+  by_series   | "series_id=1"
+  by_status   | "status=pending"
+  anns_own    | ""
+}
+
+fn Listing.covers(self, request: Stored) -> Bool {
+  match self {
+    :everything | :by_status => true
+    :by_core => request.core_id == 1
+    :by_series => request.series_id == 1
+    :anns_own => request.researcher_id == 2
+  }
+}
+
+test "each listing has all that was saved before it, and no part of a series without the rest" (
+  sendings: [Sending; 6],
+  limit: OneToThree,
+) {
+  set_time_limit(5m)
+  with_gates(() => {
+    researchers = List.filled_by(4, i => sign_in("researcher {i}", i + 2))
+    listings = Listing.all.map(listing => {
+      reader = if listing == :anns_own { researchers[0] } else { admin() }
+      (listing, reader, "/requests?limit={limit}&{listing.filter}")
+    })
+
+    // The writes begin in turn, and the first pages are read while the slow ones are held up.
+    (_, replies, (earlier, first_pages)) = tasks.all(
+      () => tasks.map_index(sendings.size, i => {
+        if sendings[i].is_slow { hold_up(100 * i, 1s) }
+      }),
+      () => tasks.map_index(sendings.size, i => {
+        wait(50ms * (i + 1))
+        sendings[i].send(researchers[i % 4], 100 * i)
+      }),
+      () => {
+        wait(500ms)
+        (stored_requests(), listings.map(((_, reader, path)) => reader.get(path)))
+      },
+    )
+
+    expect count(replies, 201) == sendings.size
+    saved = stored_requests()
+    for i, (listing, reader, path) in listings {
+      ids = ids_to_the_end(reader, path, first_pages[i])
+      seen = saved.filter(request => ids.has(request.id))
+      series_seen = seen.filter_map(request => request.series_id)
+      due = saved.filter(request => {
+        earlier.has(request) or seen.has(request) or series_seen.any(id => request.series_id == id)
+      })
+
+      expect ids == due.filter(request => listing.covers(request)).map(request => request.id)
+    }
   })
 }
 
