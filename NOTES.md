@@ -20,6 +20,7 @@
 14. Approving just the samples that a series' `fits` lists succeeds, if there are any and nothing has been decided since.
 15. When a core is looked up or listed, no request is counted twice, or under a status that it no longer has.
 16. `GET /cores?status=` lists a core, once, exactly if the count that it shows for that status is above 0.
+17. A listing of requests that's followed to its end never shows only part of a series, apart from what `?status=` leaves out.
 
 ## Other rules
 - A request for more than half, or for depths outside its core, gets 400 at once, since it could never be approved.
@@ -30,7 +31,7 @@
 - Deciding a request again gets 409 `already_decided`. Requests and series can't be edited or withdrawn.
 - A cut that has been made counts for good, even if its sample comes back or it was approved by mistake.
 - Curators don't request samples. Someone who does both jobs needs two accounts, and nothing knows that those are one person. The admin can issue a token for anyone's account, and so ask in their name.
-- Another researcher's request or series gets 404, as if it didn't exist. Ids are given out in order, and their gaps may show roughly how many others there are. A series' samples needn't have consecutive ids.
+- Another researcher's request or series gets 404, as if it didn't exist. Ids are given out in order, and their gaps may show roughly how many others there are. A new series' samples have consecutive ids, but an older one's needn't.
 - A core's counts are of the requests that the caller may see: everyone's for a curator, and their own for a researcher. Each sample of a series is one request, and the series adds nothing.
 - An empty `?status=` gets 400 on `GET /cores`, as any other unknown value does. The lists of requests and series take it as no filter.
 - A `POST /cores` that's repeated under its `Idempotency-Key` gets its first reply, so its counts are 0, or missing if that reply was made before cores had counts.

@@ -58,6 +58,8 @@ A body of over 65,536 bytes gets 413, once its sender is known to be allowed on 
 
 A list has up to 100 `items`, or fewer with `?limit=`. If it has a `next`, pass that as `?after=` for more. A write that was saved, and is sent again within a day with the same `Idempotency-Key` header, gets its first reply, except that a token is issued afresh.
 
+The pages of `GET /requests`, from the first to the last, have all of a series' samples or none, apart from those that `?status=` leaves out. Whatever was saved before the first page was read is listed once, in order of id. **A request or series that's saved after that may be missed altogether,** so begin again at the first page to see what's new.
+
 ### Series
     call $ANN /series --json '{"core_id": 1, "purpose": "pollen", "samples": [
       {"interval": {"top_mm": 1990, "bottom_mm": 2010}, "fraction": 0.25},
@@ -130,6 +132,7 @@ The database doesn't know who is really writing. Someone with its password can s
 **Only tested:**
 - Curators who act at once can't break the limit, or decide a request twice. That rests on Postgres's serializable transactions, and is tried with simulated crashes and lost replies, and on two real copies of the server.
 - A series is recorded or decided whole or not at all, since each call is one transaction. That's tried with simulated crashes and lost replies, and with curators who act at once.
+- A listing of requests has each series whole or not at all, since no other request gets an id among its samples'. That's tried under each filter with writes that are held up partway, and on two real copies of the server. It doesn't hold of a series that an older build, or another program, is saving at the time.
 - Approving what a fit lists succeeds, if nothing has been decided since.
 - Researchers see only their own requests and series, and can't approve or decline. Only the admin changes accounts. Each route is tried as each kind of caller.
 - A decision that comes with any other body, or a query, is refused. The step that saves a decision can't be called without that check. What it accepts is tried with generated fields.

@@ -8,6 +8,7 @@ import sql { Row }
 import server/auth
 import server/db { Tx }
 import server/http { MaybeStaff, SignedIn, Staff }
+import server/row
 import server/row_ids { Id }
 import server/tables
 import server/verbs
@@ -220,4 +221,15 @@ pub fn cuts(curator: Curator) -> sql.Rows<Cuts> { Cuts.whole().for_staff(curator
 // package.stet lets only cuts.stet call this.
 pub fn cuts_to_record(acting: ActingCurator) -> sql.Writable<Cuts, sql.Everyone> {
   Cuts.whole().for_staff(acting.curator)
+}
+
+// ## The database's own functions
+// Nothing checks which rows these reach, so only list one that uses no table.
+
+pub const functions = tables.views_and_functions(["take_request_ids"])
+
+// Takes consecutive ids for `count` new requests, and returns the first.
+pub fn take_request_ids(_: Researcher, edit tx: Tx, count: Int) -> Int {
+  tables.any_views_and_functions()
+  row.required(tx.execute_one<Int>("select take_request_ids({count})"))
 }

@@ -2,12 +2,14 @@
 import server/db
 import server/db_rules
 import server/idempotency_sql
+import ./access
 
 pub type Migrations {}
 
 // At startup the server runs any of these that it hasn't run before. To change a table, add a step
 // at the end, and never edit one that has run.
 pub Migrations is db.Schema {
+  plain = access.functions
   steps = [
     // Another app has another id, so neither starts on the other's database. Only change it if you
     // copy this project to begin a new app.
@@ -321,5 +323,30 @@ pub Migrations is db.Schema {
         """,
     ),
     db_rules.drop("half_stays_archived"),
+    // Takes a run of consecutive ids for requests, and returns the first. Leaving the inner block
+    // by an error frees the lock but keeps the ids, so no writer waits for another to commit.
+    db.step(
+      "take_request_ids",
+      """
+        create function take_request_ids(how_many bigint) returns bigint language plpgsql as $$
+        declare
+          first_id bigint;
+        begin
+          begin
+            perform pg_advisory_xact_lock('sample_request_id_seq'::regclass::int, 0);
+            select min(nextval('sample_request_id_seq')) into first_id
+            from generate_series(1, how_many);
+            raise 'the ids are taken';
+          exception when raise_exception then
+          end;
+          return first_id;
+        end $$;
+        do $$ begin
+          execute format(
+            'alter function take_request_ids set search_path = %I, pg_temp', current_schema());
+        end $$;
+        alter table sample_request alter column id set default take_request_ids(1)
+        """,
+    ),
   ]
 }

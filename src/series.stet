@@ -38,6 +38,7 @@ type NewSamples = List<NewSample> where 1 <= it.size <= 500, "must have 1 to 500
 data NewSeries is Json { core_id: Int, purpose: Remark = "", samples: NewSamples }
 
 data SampleRow is Row {
+  id: Int,
   series_id: Int,
   core_id: Int,
   interval: Interval,
@@ -66,14 +67,17 @@ fn add_series(researcher: Researcher, edit tx: Tx, new: NewSeries) -> Created<Se
     returning *, {new.samples.size}::bigint as pending, 0 as approved, 0 as declined
     """))
 
-  // Rows are inserted in order, so their ids rise as the samples were sent.
+  // No other request gets an id among the samples'. So until they're saved, no page of requests can
+  // end among them, and the pages after it have all of them or none.
+  first_id = access.take_request_ids(researcher, edit tx, new.samples.size)
   _ = tx.insert_all(
     access.own_requests(researcher),
-    new.samples.map(sample => SampleRow {
+    List.filled_by(new.samples.size, i => SampleRow {
+      id: first_id + i,
       series_id: added.id.value,
       core_id: added.core_id,
-      interval: sample.interval,
-      fraction: sample.fraction,
+      interval: new.samples[i].interval,
+      fraction: new.samples[i].fraction,
       purpose: new.purpose,
     }),
   )

@@ -1,5 +1,7 @@
 #!/usr/bin/env python3
 """A curator lists a core's requests again and again, while series are sent to two copies at once."""
+import os
+import subprocess
 from collections import Counter
 from concurrent.futures import ThreadPoolExecutor
 
@@ -23,6 +25,11 @@ def list_to_the_end(server, core):
     return items
 
 
+def take_ids(count):
+    command = ["psql", os.environ["DATABASE_URL"], "-Atc", f"select take_request_ids({count})"]
+    return int(subprocess.check_output(command))
+
+
 with serve(0) as first, serve(1) as second, ThreadPoolExecutor(RESEARCHERS) as pool:
     servers = [first, second]
     researchers = [first.add_person(f"researcher {i}", "researcher") for i in range(RESEARCHERS)]
@@ -42,3 +49,7 @@ with serve(0) as first, serve(1) as second, ThreadPoolExecutor(RESEARCHERS) as p
         for sending in sendings:
             id = sending.result()
             assert [item["interval"]["top_mm"] for item in items if item["series_id"] == id] == TOPS
+
+    # A series takes its ids too quickly for two to meet often, so this takes far more at once.
+    firsts = sorted(pool.map(take_ids, [500_000] * 4))
+    assert firsts == [firsts[0] + 500_000 * i for i in range(4)], firsts
