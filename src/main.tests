@@ -260,6 +260,33 @@ test "twins in an older database stay separate cores, and one more spelling is r
   })
 }
 
+test "an İ with an accent below is the same letter as an i with that accent" {
+  with_server(() => {
+    for name in ["Vi\u{323}nh 1", "\u{130}\u{328} 2"] { expect record_name(name).status() == 201 }
+    for twin in ["V\u{130}\u{323}NH 1", "V\u{1eca}NH 1", "v\u{131}\u{323}nh 1", "\u{12f} 2"] {
+      expect is_name_taken(record_name(twin))
+    }
+
+    for name in ["Vinh 1", "z\u{323} 3", "\u{17b}\u{323} 3"] {
+      expect record_name(name).status() == 201
+    }
+  })
+}
+
+test "an older database's names with such an İ are taken, and its twins stay separate cores" {
+  names = ["V\u{130}\u{323}NH 1", "\u{12f} 2", "\u{130}\u{328} 2"]
+  rows: Sql = """
+    insert into core (name, top_mm, bottom_mm)
+    values ('V\u{130}\u{323}NH 1', 0, 9000), ('\u{12f} 2', 0, 9000), ('\u{130}\u{328} 2', 0, 9000)
+    """
+  test_db.run(main, database.Migrations.steps[..41], inserts: [rows], () => {
+    listed = admin().get("/cores")
+    expect ids_in(listed) == [1, 2, 3]
+    for i, name in names { expect listed.text_at("items.{i}.name") == name }
+    for twin in ["Vi\u{323}nh 1", "\u{12e} 2"] { expect is_name_taken(record_name(twin)) }
+  })
+}
+
 // ## Requests
 
 test "a researcher asks for a sample, and a curator can't" {
