@@ -287,6 +287,72 @@ test "an older database's names with such an İ are taken, and its twins stay se
   })
 }
 
+table LetterI    | written: Str {
+  small          | "i"
+  dotless        | "ı"
+  capital        | "I"
+  dotted_capital | "İ"
+}
+
+// Unicode sorts the first five before a dot above, and the last two after it.
+table Accent  | written: Str {
+  dot_below   | "\u{323}"
+  ogonek      | "\u{328}"
+  horn        | "\u{31b}"
+  stroke      | "\u{335}"
+  tilde_below | "\u{330}"
+  acute       | "\u{301}"
+  dot_above   | "\u{307}"
+  comma_right | "\u{315}"
+  iota_below  | "\u{345}"
+}
+
+test "i, ı, I and İ are one letter under any accents, however old the first name is" (
+  first: LetterI,
+  accents: [Accent?; 4],
+  is_old: Bool,
+) {
+  set_time_limit(5m)
+  marks = accents.filter_map(accent => accent?.written).join("")
+  steps = database.Migrations.steps
+  test_db.run(main, steps[..if is_old { 41 } else { steps.size }], autostart: false, () => {
+    name = "{first.written}{marks}n"
+    expect refusing_rule("insert into core values (99, {name}, 0, 10)") is none
+    start([])
+    expect becomes_true(1m, () => anonymous().get("/healthz").end is :status(200))
+
+    for letter in LetterI.all {
+      expect is_name_taken(record_name("{letter.written}{marks}n"))
+    }
+
+    // One more accent makes another core. So does a dot on another letter, or on an accent above.
+    for other in [
+      "i{marks}\u{323}n",
+      "i{marks}n\u{307}",
+      "i{marks}\u{302}n",
+      "i{marks}\u{302}\u{307}n",
+      "z{marks}n",
+      "ż{marks}n",
+    ] {
+      expect record_name(other).status() == 201
+    }
+  })
+}
+
+test "i, ı, I and İ are one letter under each of Unicode's marks" {
+  set_time_limit(5m)
+  marks = characters(c => unicode.category(c).label.starts_with("M"))
+  with_server(() => {
+    for some_marks in marks.chunks(100) {
+      replies = LetterI.all.map(letter => {
+        record_name(some_marks.map(mark => "{letter.written}{mark}").join(""))
+      })
+
+      expect replies[0].status() == 201 and replies[1..].all(is_name_taken)
+    }
+  })
+}
+
 // ## Requests
 
 test "a researcher asks for a sample, and a curator can't" {
