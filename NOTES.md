@@ -13,7 +13,7 @@
 7. The stretches reported as at their limit are exactly those with half taken, and their holders are exactly the researchers with a cut there.
 8. A request lies inside its core, and neither the core nor what was asked for ever changes.
 9. Once the admin is told that a token has been replaced, nothing more is saved under it.
-10. No new core has the same name as another, even when two curators record them at the same moment. Names are the same if they differ only in case, in white space at either end, or in the kind or amount of white space in a gap.
+10. No new core has the same name as another, however old that is, and even when two curators record them at the same moment. Names are the same if they differ only in case, in white space at either end, or in the kind or amount of white space in a gap.
 11. A decision is never saved if it came with a field that the desk would ignore.
 12. A write that's too large is refused with a 4xx, and saves nothing.
 13. A call that records or decides a series saves all that it asked for or nothing, even if curators act at once or the server stops midway.
@@ -40,7 +40,7 @@
 - A page of those has the stretches that end below `after`. So one that has grown since the last page is shown again, whole.
 - A page of those that's too large to send gets 507, and a smaller `limit` works. That takes thousands of holders on every stretch, with very long names.
 - Fractions keep four places, so whoever asks for a third or a sixth rounds it. The limit is kept on the numbers as they were given.
-- Core names that match in capitals are the same, so "ß" is "ss". Turkish pairs ı with I and i with İ, so those four count as one letter.
+- Core names that match in capitals are the same, so "ß" is "ss". Turkish pairs ı with I and i with İ, so those four count as one letter, whatever accents they carry. A dot straight above one of them is never an accent, but a dot above another accent is.
 - An accented letter is the same letter in a core's name whether it's sent as one character, or as a letter and its accent.
 - Cores and accounts can't be edited or deleted. To shut someone out, the admin issues a new token and doesn't pass it on.
 - Replacing a token waits for that account's writes that have begun. Its others get 401, or 503 if their body was very slow. A read that's under way may still finish.

@@ -95,7 +95,7 @@ A core shows how many of its requests are now `pending`, `approved` and `decline
 **A curator's counts are of everyone's requests, and a researcher's are of their own.** So a researcher's `?status=` lists only the cores on which they have such a request.
 
 ### Cores' names
-A core whose name is taken gets 409 `name_taken`. Two names are the same if they differ only in upper and lower case, in white space at either end, or in the kind or amount of white space in a gap between words. Tabs and no-break spaces are white space. A name is stored and shown just as it was sent.
+A core whose name is taken gets 409 `name_taken`. Two names are the same if they differ only in upper and lower case, in white space at either end, or in the kind or amount of white space in a gap between words. Tabs and no-break spaces are white space. The letters i, ı, I and İ count as one, whatever accents they carry. A name is stored and shown just as it was sent.
 
 **Any other difference makes another core,** such as punctuation, an accent, or a gap where the other name has none. So the desk can't tell that "KTB-1", "KTB 1" and "KTB1" are one piece of rock, and half could be cut under each. Case is known for every alphabet if Postgres has ICU 72 or later. An older one may miss a few letters that are newer than it is.
 
@@ -124,7 +124,7 @@ These are proved of a calculation alone. That its route gives it the right cuts,
 - A decision is final. It's in a curator's name, and never in the name of whoever asked.
 - A request has a cut exactly if it's approved. That cut is what was asked for, and is never changed or deleted.
 - A series never changes, and is never deleted. Its samples are its own researcher's, of its own core, and no request moves into or out of one.
-- No new core has the same name as another. That's tried with every letter that has a case, every kind of white space, and curators who act at once.
+- No new core has the same name as another. That's tried with every letter that has a case, every accent on an i, every kind of white space, and curators who act at once.
 - A core never changes, an account only changes its token, and neither is deleted.
 
 The database doesn't know who is really writing. Someone with its password can still add a curator or another admin, set a token or sign a decision with a curator's id, and the tables' owner can turn the checks off. Nor does it keep a core within 100 km, and a page of `GET /cores` that has a deeper one gets 500.

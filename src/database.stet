@@ -348,5 +348,38 @@ pub Migrations is db.Schema {
         alter table sample_request alter column id set default take_request_ids(1)
         """,
     ),
+    // In a name that has been split into letters and accents, İ is an I and a dot. The accents that
+    // Unicode sorts before a dot, such as those below, come between the two.
+    db.step(
+      "create_without_dots_on_i",
+      """
+        create function without_dots_on_i(name text) returns text immutable language plpgsql as $$
+        declare
+          dot constant text := '\u{307}';
+          kept text := '';
+          is_on_i boolean := false;
+          sign text;
+        begin
+          foreach sign in array string_to_array(name, null) loop
+            continue when is_on_i and sign = dot;
+            kept := kept || sign;
+            is_on_i := sign = 'I' or is_on_i and normalize(dot || sign, nfd) = sign || dot;
+          end loop;
+          return kept;
+        end $$
+        """,
+    ),
+    // Each core takes its name's new key. The lock keeps one from being recorded under its old key
+    // meanwhile. Old keys stay taken, but one that has changed is no longer any name's.
+    db.step(
+      "names_lose_dots_on_i",
+      """
+        lock table core in share mode;
+        create or replace function in_capitals(name text) returns text immutable return translate(
+          without_dots_on_i(upper(lower(normalize(name, nfd) collate "und-x-icu"))),
+          newer_letters(false), newer_letters(true));
+        insert into taken_name select name_key(name) from core on conflict do nothing
+        """,
+    ),
   ]
 }
