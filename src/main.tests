@@ -1703,6 +1703,64 @@ test "each write that's too large is refused, whoever sends it and however, and 
   })
 }
 
+// ## Query fields
+
+// Adds a core, a request and a series, each with the id 1, and returns their researcher.
+fn add_one_of_each() -> TestClient {
+  ann = add_researcher("Ann")
+  _ = (ask(ann, add_9m_core(), 0, 10, "0.1"), ask_series(ann, 1, pollen))
+  ann
+}
+
+test "a query field that its route doesn't take gets 400, and nothing is saved" {
+  with_server(() => {
+    (ann, cy) = (add_one_of_each(), add_curator("Cy"))
+    at_first = everything_saved()
+    for path in [
+      "/requests?researcher_id=3",
+      "/requests?core_id=1&core=1",
+      "/requests?x",
+      "/requests/1?limit=1",
+      "/requests/999999?x=1",
+      "/series?series_id=1",
+      "/series/1/fit?only=2",
+      "/cores?name=KTB-1",
+      "/cores/1?status=pending",
+      "/cores/1/at-limit?top_mm=250",
+      "/cores/1/cuts?top=250",
+      "/accounts?name=Bo",
+    ] {
+      expect cy.get(path).status() == 400
+    }
+
+    expect ann.post("/requests?purpose=pollen", good_request).status() == 400
+    expect admin().post("/accounts/2/token?x=1", "").status() == 400
+    expect everything_saved() == at_first and ann.get("/requests").status() == 200
+  })
+}
+
+test "a route's own query fields still work, and 401, 403 and 413 come before the 400" {
+  with_server(() => {
+    (ann, cy) = (add_one_of_each(), add_curator("Cy"))
+    for path in [
+      "/requests?",
+      "/requests?status=",
+      "/requests?core%5Fid=1",
+      "/requests?&status&",
+      "/requests?core_id=1&series_id=1&status=pending&limit=5",
+      "/cores/1/at-limit?after=0&limit=5",
+      "/cores/1/cuts?top_mm=0&bottom_mm=10&limit=5",
+      "/healthz?x=1",
+    ] {
+      expect cy.get(path).status() == 200
+    }
+
+    expect anonymous().get("/accounts?name=Bo").status() == 401
+    expect ann.get("/accounts?name=Bo").status() == 403
+    expect ann.post("/requests?x=1", good_request.pad_end(65_537)).status() == 413
+  })
+}
+
 // ## The database's own rules
 // No route can break these, so the tests go around the routes.
 
