@@ -54,6 +54,8 @@ Depths are whole millimetres down the borehole. A fraction is of the whole cross
 
 A request's approve and decline take no body, or an empty JSON object, and no query field. Anything else gets 400 and leaves the request pending, so a curator can't approve less than was asked for, or give a reason.
 
+Every route but `GET /healthz` refuses a query field that it doesn't take, with or without a value, and saves nothing. The routes take those in the table, and each list also takes `?after=` and `?limit=`. The 400 says which fields its route takes. It comes after 401, 403 and 413, and before 404 and 409.
+
 A body of over 65,536 bytes gets 413, once its sender is known to be allowed on that route.
 
 A list has up to 100 `items`, or fewer with `?limit=`. If it has a `next`, pass that as `?after=` for more. A write that was saved, and is sent again within a day with the same `Idempotency-Key` header, gets its first reply, except that a token is issued afresh.
@@ -136,6 +138,7 @@ The database doesn't know who is really writing. Someone with its password can s
 - Approving what a fit lists succeeds, if nothing has been decided since.
 - Researchers see only their own requests and series, and can't approve or decline. Only the admin changes accounts. Each route is tried as each kind of caller.
 - A decision that comes with any other body, or a query, is refused. The step that saves a decision can't be called without that check. What it accepts is tried with generated fields.
+- A query field that its route doesn't take is refused, and nothing is saved. Each route that the server has is tried with generated fields, and as each kind of caller.
 - A write that's too large is refused and saves nothing. Each write is tried as each kind of caller, and a researcher's and a curator's are also sent in chunks.
 - Nothing is saved under a token once it has been replaced, and a stream of writes can't keep the admin from replacing it. Each kind of write is tried, with slow bodies and with waits inside its transaction.
 - A researcher is sent the same bytes, on every route, whether another's requests or series are pending, approved, declined or were never made. Both runs use up the same ids, since their gaps are a known leak. How long a reply takes isn't compared.

@@ -13,6 +13,7 @@ import server/row_ids { Id }
 import server/tables
 import server/verbs
 import ./measures { Interval }
+import ./query { KnownQuery }
 
 // ## Callers
 // A handler's first parameter says who may call it.
@@ -31,9 +32,10 @@ pub check Researcher { pub id: Int, owner: auth.Owner }
 
 pub Researcher is verbs.Caller<Login> {
   checks = ["researcher", "token held"]
-  fn admit(take by: SignedIn<Login>, _given: (), edit tx: Tx) -> Researcher {
+  fn admit(take by: SignedIn<Login>, given: Given, edit tx: Tx) -> Researcher {
     if by.role != Int(Role.researcher) { fail error.forbidden("only researchers request samples") }
     hold_token(edit tx, by.id)
+    check_query(edit tx, given)
     Researcher { id: by.id.account_id, owner: by.owner() }
   }
 }
@@ -46,13 +48,26 @@ pub check ActingCurator { pub curator: Curator }
 
 pub ActingCurator is verbs.Caller<Login> {
   checks = ["token held"]
-  fn admit(take by: Curator, _given: (), edit tx: Tx) -> ActingCurator {
+  fn admit(take by: Curator, given: Given, edit tx: Tx) -> ActingCurator {
     hold_token(edit tx, by.id)
+    check_query(edit tx, given)
     ActingCurator { curator: by }
   }
 }
 
 pub fn account_id(acting: ActingCurator) -> Int { acting.curator.id.account_id }
+
+pub data Given { query: http.Later<KnownQuery> }
+
+// A write's query is checked as its caller is let in, since a call that reuses an idempotency key
+// is answered before its handler's inputs are read.
+fn check_query(edit tx: Tx, given: Given) {
+  _ = given.query.read() catch e {
+    // A 413 has to come first, so this lets the read-only admission pass (see hold_token).
+    is_read_only = tx.one<Bool>("select current_setting('transaction_read_only')::boolean")
+    if is_read_only != true { fail e }
+  }
+}
 
 // A write may wait a long time after it's signed in. So this checks its token again, and keeps that
 // from being replaced until the write has ended. That takes two locks. The advisory one, on the
@@ -83,7 +98,10 @@ pub check Admin {}
 pub Admin is verbs.Caller<Login> {
   checks = ["admin"]
   role = Int(Role.admin)
-  fn admit(take _by: SignedIn<Login>, _given: (), edit _tx: verbs.NoDatabase) -> Admin { Admin {} }
+  fn admit(take _by: SignedIn<Login>, given: Given, edit tx: Tx) -> Admin {
+    check_query(edit tx, given)
+    Admin {}
+  }
 }
 
 // The first migration adds this account.

@@ -9,6 +9,7 @@ import server/row_ids { Id }
 import server/verbs { Verbs }
 import ./access { Accounts, Admin, Curator, Login, Role }
 import ./fields { Name, Paging }
+import ./query { KnownQuery }
 
 pub fn add_routes(edit router: http.Router<Login>) {
   router.change("POST /accounts", add_account)
@@ -30,7 +31,7 @@ fn add_account(admin: Admin, edit tx: Tx, new: NewAccount) -> Created<Account> {
     """)))
 }
 
-fn list_accounts(curator: Curator, paging: Paging) -> Page<Account> {
+fn list_accounts(curator: Curator, _: KnownQuery, paging: Paging) -> Page<Account> {
   db.page<Account>(access.accounts(curator), "id", paging.page())
 }
 

@@ -10,6 +10,7 @@ import server/verbs { Verbs }
 import ./access { ActingCurator, Core, Login, Requests }
 import ./fields { Name, Paging }
 import ./measures { Interval }
+import ./query { KnownQuery }
 import ./requests { Status }
 
 pub fn add_routes(edit router: http.Router<Login>) {
@@ -85,6 +86,7 @@ Filter is http.Query { null_is_none = false }
 fn list_cores(
   user: MaybeStaff<Login>,
   edit tx: Tx,
+  _: KnownQuery,
   filter: Filter,
   paging: Paging,
 ) -> Page<CountedCore> {
@@ -99,7 +101,7 @@ fn list_cores(
   Page { items: with_counts(edit tx, page.items, asked), next: page.next }
 }
 
-fn show_core(user: MaybeStaff<Login>, edit tx: Tx, id: Int) -> CountedCore {
+fn show_core(user: MaybeStaff<Login>, edit tx: Tx, _: KnownQuery, id: Int) -> CountedCore {
   core = find(edit tx, id)
   with_counts(edit tx, [core], access.visible_requests(user))[0]
 }

@@ -52,7 +52,7 @@ pub fn read_choice(call: http.Request, body: http.Body) -> (List<Int>?, NoStrayF
   (choice.only, NoStrayFields {})
 }
 
-// The library only refuses unknown fields in a JSON body that a handler reads. It ignores the rest.
+// A decision can't be undone, so it doesn't even take a query that has no field, such as `?&`.
 fn refuse_query(call: http.Request) {
   (_, query) = call.target().cut('?')
   if query is some(text) and not text.is_empty() {

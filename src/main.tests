@@ -1851,7 +1851,8 @@ test "each route refuses a query field of any other name, before a 404 or a 409"
     for (method, pattern, body, sender) in good_calls(ann) {
       taken = documented_fields(method, pattern)
       if taken.has(name) { continue }
-      client = (if reuses_key { with_key(sender) } else { sender }).with_slow_body(1ms * body_time)
+      var client = if reuses_key { with_key(sender) } else { sender }
+      if not body.is_empty() { client = client.with_slow_body(1ms * body_time) }
       path = "{pattern.replace(":id", id.written)}?{field}"
       expect_fields_named(client.call(method, path, body), taken)
     }

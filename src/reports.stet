@@ -11,6 +11,7 @@ import ./cuts
 import ./fields { Paging }
 import ./limit
 import ./measures { Depth, Fraction, Interval }
+import ./query { KnownQuery }
 import ./series
 
 pub fn add_routes(edit router: http.Router<Login>) {
@@ -31,7 +32,13 @@ data Holder is Json, Row { id: Int, name: Text }
 data FullStretch is Json { interval: Interval, holders: List<Holder> }
 data FullStretches is Json { items: List<FullStretch>, next: Depth? }
 
-fn list_at_limit(curator: Curator, edit tx: Tx, id: Int, paging: DepthPaging) -> FullStretches {
+fn list_at_limit(
+  curator: Curator,
+  edit tx: Tx,
+  _: KnownQuery,
+  id: Int,
+  paging: DepthPaging,
+) -> FullStretches {
   // Cuts are looked for along the whole core.
   claim before cuts.overlapping(_, _, _, searched) {
     any cores.find(_, sought) returned found { sought == id and searched == found.interval }
@@ -85,6 +92,7 @@ data Window is http.Query { top_mm: Depth? = none, bottom_mm: Depth? = none }
 fn list_cuts(
   curator: Curator,
   edit tx: Tx,
+  _: KnownQuery,
   id: Int,
   window: Window,
   paging: Paging,
@@ -107,7 +115,7 @@ fn list_cuts(
 data Fit is Json { fits: List<Int> = [], blocked: List<Int> = [], stretches: List<Interval> = [] }
 
 // Says which of a series' pending samples could be approved together.
-fn show_fit(curator: Curator, edit tx: Tx, id: Int) -> Fit {
+fn show_fit(curator: Curator, edit tx: Tx, _: KnownQuery, id: Int) -> Fit {
   pending = series.samples(curator, edit tx, id).filter(sample => sample.status == :pending)
   if pending.is_empty() { return Fit {} }
 

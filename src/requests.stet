@@ -12,6 +12,7 @@ import ./cores
 import ./fields { Paging, Remark }
 import ./limit { Cut }
 import ./measures { Fraction, Interval }
+import ./query { KnownQuery }
 
 pub fn add_routes(edit router: http.Router<Login>) {
   router.change("POST /requests", add_request)
@@ -92,7 +93,12 @@ pub fn check_room(researcher: Researcher, edit tx: Tx, more: Int) {
 
 data Filter is http.Query { core_id: Int? = none, series_id: Int? = none, status: Status? = none }
 
-fn list_requests(user: MaybeStaff<Login>, filter: Filter, paging: Paging) -> Page<Request> {
+fn list_requests(
+  user: MaybeStaff<Login>,
+  _: KnownQuery,
+  filter: Filter,
+  paging: Paging,
+) -> Page<Request> {
   var rows = access.visible_requests(user)
   if filter.core_id is some(core_id) { rows = rows.where("core_id = {core_id}") }
   if filter.series_id is some(series_id) { rows = rows.where("series_id = {series_id}") }
@@ -101,6 +107,6 @@ fn list_requests(user: MaybeStaff<Login>, filter: Filter, paging: Paging) -> Pag
 }
 
 // Another researcher's request gets 404, as if it didn't exist.
-fn show_request(user: MaybeStaff<Login>, edit tx: Tx, id: Int) -> Request {
+fn show_request(user: MaybeStaff<Login>, edit tx: Tx, _: KnownQuery, id: Int) -> Request {
   error.found(tx.find<Request>(access.visible_requests(user), id))
 }

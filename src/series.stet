@@ -12,6 +12,7 @@ import ./cores
 import ./fields { Paging, Remark }
 import ./limit { Cut }
 import ./measures { Fraction, Interval }
+import ./query { KnownQuery }
 import ./refusals
 import ./requests { Request, Status }
 
@@ -98,7 +99,12 @@ fn with_counts(rows: sql.Rows<SeriesTable>, asked: sql.Rows<Requests>) -> sql.Ro
 
 data Filter is http.Query { core_id: Int? = none, status: Status? = none }
 
-fn list_series(user: MaybeStaff<Login>, filter: Filter, paging: Paging) -> Page<Series> {
+fn list_series(
+  user: MaybeStaff<Login>,
+  _: KnownQuery,
+  filter: Filter,
+  paging: Paging,
+) -> Page<Series> {
   asked = access.visible_requests(user)
   var rows = access.visible_series(user)
   if filter.core_id is some(core_id) { rows = rows.where("core_id = {core_id}") }
@@ -111,7 +117,7 @@ fn list_series(user: MaybeStaff<Login>, filter: Filter, paging: Paging) -> Page<
 }
 
 // Another researcher's series gets 404, as if it didn't exist.
-fn show_series(user: MaybeStaff<Login>, edit tx: Tx, id: Int) -> Series {
+fn show_series(user: MaybeStaff<Login>, edit tx: Tx, _: KnownQuery, id: Int) -> Series {
   visible = with_counts(access.visible_series(user), access.visible_requests(user))
   error.found(tx.find<Series>(visible, id))
 }
