@@ -33,6 +33,15 @@ class Server:
         assert got == status, (method, path, got, reply)
         return reply
 
+    def quick_page(self, token, path):
+        """Returns the items in a page of a list, which has to take under two seconds."""
+        start = time.monotonic()
+        page = self.expect(200, token, "GET", path)
+        seconds = time.monotonic() - start
+        print(f"{seconds:.2f} s: GET {path}")
+        assert seconds < 2, (path, seconds)
+        return page["items"]
+
     def add_person(self, name, role):
         account = self.expect(201, ADMIN, "POST", "/accounts", {"name": name, "role": role})
         return self.expect(201, ADMIN, "POST", f"/accounts/{account['id']}/token")["token"]
@@ -53,6 +62,16 @@ class Server:
 
 def interval(top, bottom):
     return {"top_mm": top, "bottom_mm": bottom}
+
+
+def psql(statements):
+    subprocess.run(["psql", os.environ["DATABASE_URL"], "-qc", statements], check=True)
+
+
+def keep_statistics():
+    """Keeps Postgres from gathering its statistics, except when it's told to."""
+    for table in ["core", "series", "sample_request"]:
+        psql(f"alter table {table} set (autovacuum_enabled = false)")
 
 
 @contextlib.contextmanager

@@ -1,0 +1,93 @@
+#!/usr/bin/env python3
+"""Each list takes under 2 s with 100,000 requests, whatever Postgres learnt while there were few."""
+from collections import namedtuple
+
+from desk import ADMIN, keep_statistics, psql, serve
+
+CORES, REQUESTS, ANN, BO = 100, 100_000, 2, 3
+STATUSES = ["pending", "approved", "declined"]
+LISTS = [
+    (route, core, status)
+    for route in ["series", "cores", "requests"]
+    for core in ([None] if route == "cores" else [None, 1])
+    for status in [None, *STATUSES]
+]
+
+Series = namedtuple("Series", "id who core size status")
+
+
+def add(added):
+    rows = ", ".join(str(tuple(one)) for one in added)
+    psql(f"""
+        create temporary table wish (id, who, core, size, status) as values {rows};
+        insert into series select id, who, core, repeat('x', 1500) from wish;
+        insert into sample_request (
+          series_id, researcher_id, core_id, top_mm, bottom_mm, fraction, purpose, status,
+          decided_by, decided_at)
+        select id, who, core, 0, 10, 0.0001, repeat('x', 1500), status,
+          case when status <> 'pending' then 1 end, case when status <> 'pending' then now() end
+        from wish, generate_series(1, size) order by id
+    """)
+
+
+# Most are Ann's, on the first core, and in the usual status. The few others come last.
+def many(size, usual):
+    ids = range(2, 2 + REQUESTS // size)
+    return [
+        Series(id, BO if id % 7 == 0 else ANN, 1, size, usual)
+        if id < ids[-20]
+        else Series(id, ANN, 1 + id % CORES, size, STATUSES[id % 3])
+        for id in ids
+    ]
+
+
+def path_of(route, core, status):
+    filters = [("core_id", core), ("status", status)]
+    return f"/{route}?" + "&".join(f"{name}={value}" for name, value in filters if value)
+
+
+def check_lists(server, token, seen):
+    for route, core, status in LISTS:
+        items = server.quick_page(token, path_of(route, core, status))
+        kept = [one for one in seen if core in (None, one.core) and status in (None, one.status)]
+        if route == "series":
+            assert [[item[name] for name in ["id", *STATUSES]] for item in items] == [
+                [one.id, *(one.size * (one.status == name) for name in STATUSES)] for one in kept[:100]
+            ]
+        elif route == "cores":
+            assert len(items) == (len({one.core for one in kept}) if status else CORES)
+        else:
+            assert len(items) == min(100, sum(one.size for one in kept))
+
+
+with serve() as server:
+    keep_statistics()
+    ann = server.add_person("Ann", "researcher")
+    server.add_person("Bo", "researcher")
+    for i in range(CORES):
+        server.add_core(f"core {i}", 9000)
+
+    # Checking each row as it's loaded would take too long, and no list here reads the cuts.
+    for table in ["cut", "sample_request", "series"]:
+        psql(f"alter table {table} disable trigger user")
+
+    for first, later in [
+        (Series(1, ANN, 1, 100, "pending"), many(500, "pending")),
+        (Series(1, ANN, 1, 500, "pending"), many(50, "declined")),
+        (Series(1, ANN, 1, 1, "approved"), many(500, "pending")),
+        (Series(1, BO, 2, 100, "declined"), many(50, "approved")),
+    ]:
+        psql("truncate cut, sample_request, series")
+        add([first])
+        psql("analyze core, series, sample_request")
+
+        # A connection may keep its plan for a statement that it has run five times.
+        for token in [ADMIN, ann] * 25:
+            for listed in LISTS:
+                server.expect(200, token, "GET", path_of(*listed))
+
+        add(later)
+        for _ in range(2):
+            check_lists(server, ADMIN, [first, *later])
+            check_lists(server, ann, [one for one in [first, *later] if one.who == ANN])
+            psql("analyze core, series, sample_request")
