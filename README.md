@@ -145,6 +145,7 @@ The database doesn't know who is really writing. Someone with its password can s
 - The replies to approvals, series and their fits, and the report's pages, agree with a plain model that counts each millimetre.
 - A core's counts, and the pages of cores under each `?status=`, agree with a plain list of the requests, for curators and for researchers. A page and its counts are read at one moment, which is tried while curators decide.
 - A page of 100 cores takes under two seconds with 100,000 requests, whether they're spread evenly or all on one core. The slowest took 0.7 s.
+- A page of series takes under two seconds straight after 198 series of 500 are sent. So does each list of series, cores and requests when Postgres's statistics and plans are out of date in other ways, which slow/stale_plans.py tries outside the gate.
 - Only pending requests count towards a researcher's 10,000, each sample among them, even if several are sent at once.
 - Recording, checking or deciding 500 short samples takes under two seconds on a core with 10,000 cuts, even if half of those run its whole length. Each took under 0.2 s.
 - Decisions, reports, lists and series of 500 work on a core with 100,000 cuts. The slowest, a page of stretches with 1,000 holders each, took under a second.

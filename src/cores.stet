@@ -8,6 +8,7 @@ import server/http { Created, MaybeStaff }
 import server/row
 import server/verbs { Verbs }
 import ./access { ActingCurator, Core, Login, Requests }
+import ./database
 import ./fields { Name, Paging }
 import ./measures { Interval }
 import ./query { KnownQuery }
@@ -19,10 +20,11 @@ pub fn add_routes(edit router: http.Router<Login>) {
   router.query("GET /cores/:id", show_core)
 }
 
-// How many of a core's requests are in each status, among those that the caller may see.
-data Counts is Json, Row { pending: Int, approved: Int, declined: Int }
+// How many of a core's or a series' requests are in each status, among those that the caller may
+// see.
+pub data Counts is Json, Row { pending: Int, approved: Int, declined: Int }
 
-const no_requests = Counts { pending: 0, approved: 0, declined: 0 }
+pub const no_requests = Counts { pending: 0, approved: 0, declined: 0 }
 
 data CountedCore is Json { core: Flat<Core>, counts: Flat<Counts> }
 
@@ -93,6 +95,7 @@ fn list_cores(
   asked = access.visible_requests(user)
   var rows = access.cores()
   if filter.status is some(status) {
+    database.join_in_one_pass(edit tx)
     rows =
       rows.where("exists (select 1 from {asked} where core_id = core.id and status = {status})")
   }

@@ -4,6 +4,12 @@ import server/db_rules
 import server/idempotency_sql
 import ./access
 
+// Has each later join or `exists` in this transaction read its tables once. Otherwise Postgres may
+// read one again for each row of the other, if they were small when it last looked.
+pub fn join_in_one_pass(edit tx: db.Tx) {
+  _ = tx.one<Text>("select set_config('enable_nestloop', 'off', true)")
+}
+
 pub type Migrations {}
 
 // At startup the server runs any of these that it hasn't run before. To change a table, add a step

@@ -1,5 +1,6 @@
 // Researchers ask for a series of samples down one core. Each sample is an ordinary request.
 import error
+import format { Flat }
 import json { Json }
 import sql { Row }
 import server/db { Page, Tx }
@@ -8,7 +9,8 @@ import server/row
 import server/row_ids { Id }
 import server/verbs { Verbs }
 import ./access { Curator, Login, Requests, Researcher, SeriesTable }
-import ./cores
+import ./cores { Counts, no_requests }
+import ./database
 import ./fields { Paging, Remark }
 import ./limit { Cut }
 import ./measures { Fraction, Interval }
@@ -18,21 +20,20 @@ import ./requests { Request, Status }
 
 pub fn add_routes(edit router: http.Router<Login>) {
   router.change("POST /series", add_series)
-  router.read("GET /series", list_series)
+  router.query("GET /series", list_series)
   router.query("GET /series/:id", show_series)
 }
 
-// The last three fields count its samples.
-pub data Series is Json, Row {
+pub data Heading is Json, Row {
   id: Id<SeriesTable>,
   researcher_id: Int,
   core_id: Int,
   purpose: Text,
   requested_at: Moment,
-  pending: Int,
-  approved: Int,
-  declined: Int,
 }
+
+// The counts are of its samples.
+pub data Series is Json { heading: Flat<Heading>, counts: Flat<Counts> }
 
 data NewSample is Json { interval: Interval, fraction: Fraction }
 type NewSamples = List<NewSample> where 1 <= it.size <= 500, "must have 1 to 500 samples"
@@ -63,9 +64,9 @@ fn add_series(researcher: Researcher, edit tx: Tx, new: NewSeries) -> Created<Se
   if not stretches.is_empty() { fail refusals.over_limit(400, stretches) }
   requests.check_room(researcher, edit tx, new.samples.size)
 
-  added = row.required(tx.execute_one<Series>("""
+  added = row.required(tx.execute_one<Heading>("""
     insert into {access.own_series(researcher)} (core_id, purpose) values ({core.id}, {new.purpose})
-    returning *, {new.samples.size}::bigint as pending, 0 as approved, 0 as declined
+    returning *
     """))
 
   // No other request gets an id among the samples'. So until they're saved, no page of requests can
@@ -83,24 +84,37 @@ fn add_series(researcher: Researcher, edit tx: Tx, new: NewSeries) -> Created<Se
     }),
   )
 
-  Created(added)
+  counts = Counts { ..no_requests, pending: new.samples.size }
+  Created(Series { heading: Flat(added), counts: Flat(counts) })
 }
 
-fn with_counts(rows: sql.Rows<SeriesTable>, asked: sql.Rows<Requests>) -> sql.Rows<Series> {
-  """
-    select series.*, counts.* from {rows} cross join lateral (
-      select
-        count(*) filter (where status = 'pending') as pending,
-        count(*) filter (where status = 'approved') as approved,
-        count(*) filter (where status = 'declined') as declined
-      from {asked} where series_id = series.id) counts
-    """
+data Tally is Row { series_id: Int, counts: Counts }
+
+// One pass counts for all of the series. With a subquery for each, Postgres may read the whole
+// table once a series, if there were few when it last looked.
+fn with_counts(edit tx: Tx, shown: [Heading], asked: sql.Rows<Requests>) -> List<Series> {
+  ids = shown.map(heading => heading.id.value)
+  tallies = tx.all<Tally>("""
+    select series_id,
+      count(*) filter (where status = 'pending') as pending,
+      count(*) filter (where status = 'approved') as approved,
+      count(*) filter (where status = 'declined') as declined
+    from {asked} where series_id = any({ids}) group by series_id
+    """)
+
+  by_series = Map.of(tallies, tally => (tally.series_id, tally.counts))
+  shown.map(heading => Series {
+    heading: Flat(heading),
+    counts: Flat(by_series.get(heading.id.value) else no_requests),
+  })
 }
 
 data Filter is http.Query { core_id: Int? = none, status: Status? = none }
 
+// The page and its counts are read from one snapshot, so they agree.
 fn list_series(
   user: MaybeStaff<Login>,
+  edit tx: Tx,
   _: KnownQuery,
   filter: Filter,
   paging: Paging,
@@ -109,23 +123,25 @@ fn list_series(
   var rows = access.visible_series(user)
   if filter.core_id is some(core_id) { rows = rows.where("core_id = {core_id}") }
   if filter.status is some(status) {
+    database.join_in_one_pass(edit tx)
     rows =
       rows.where("exists (select 1 from {asked} where series_id = series.id and status = {status})")
   }
 
-  db.page<Series>(with_counts(rows, asked), "id", paging.page())
+  page = tx.page<Heading>(rows, "id", paging.page())
+  Page { items: with_counts(edit tx, page.items, asked), next: page.next }
 }
 
 // Another researcher's series gets 404, as if it didn't exist.
 fn show_series(user: MaybeStaff<Login>, edit tx: Tx, _: KnownQuery, id: Int) -> Series {
-  visible = with_counts(access.visible_series(user), access.visible_requests(user))
-  error.found(tx.find<Series>(visible, id))
+  heading = error.found(tx.find<Heading>(access.visible_series(user), id))
+  with_counts(edit tx, [heading], access.visible_requests(user))[0]
 }
 
 // Fails with 404 if there's no such series.
 pub fn find(curator: Curator, edit tx: Tx, id: Int) -> Series {
-  everyones = with_counts(access.all_series(curator), access.all_requests(curator))
-  error.found(tx.find<Series>(everyones, id))
+  heading = error.found(tx.find<Heading>(access.all_series(curator), id))
+  with_counts(edit tx, [heading], access.all_requests(curator))[0]
 }
 
 // Returns a series' samples in order of id. It has at least one, so this fails with 404 if there

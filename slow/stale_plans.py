@@ -1,10 +1,18 @@
 #!/usr/bin/env python3
-"""Each list takes under 2 s with 100,000 requests, whatever Postgres learnt while there were few."""
+"""Each list takes under 2 s with 100,000 requests, whatever Postgres learnt while there were few.
+
+This can take over a minute, so the gate doesn't run it. After `stet build`, from an empty folder:
+
+    PROGRAM=$DESK/tmp/main PORT=8090 PYTHONPATH=$DESK/test \\
+      $DESK/kit/bin/with-database $DESK/slow/stale_plans.py
+
+DESK is the project's folder.
+"""
 from collections import namedtuple
 
 from desk import ADMIN, keep_statistics, psql, serve
 
-CORES, REQUESTS, ANN, BO = 100, 100_000, 2, 3
+CORES, REQUESTS, ANN, BO = 1_000, 100_000, 2, 3
 STATUSES = ["pending", "approved", "declined"]
 LISTS = [
     (route, core, status)
@@ -55,7 +63,7 @@ def check_lists(server, token, seen):
                 [one.id, *(one.size * (one.status == name) for name in STATUSES)] for one in kept[:100]
             ]
         elif route == "cores":
-            assert len(items) == (len({one.core for one in kept}) if status else CORES)
+            assert len(items) == (len({one.core for one in kept}) if status else 100)
         else:
             assert len(items) == min(100, sum(one.size for one in kept))
 
