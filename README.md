@@ -29,6 +29,20 @@ The second approval is refused with 409, and the last two replies are:
     {"error":"less than half would stay archived in the stretch from 1500 to 2000 mm","code":"over_limit","stretches":[{"top_mm":1500,"bottom_mm":2000}]}
     {"items":[{"interval":{"top_mm":1000,"bottom_mm":2000},"holders":[{"id":2,"name":"Ann"}]}]}
 
+### Restoring a backup
+**A restore forgets everything since the backup, and the desk can't tell what it has lost.**
+- Later cuts are forgotten, although their rock is gone. The desk would approve the same depths again, and leave less than half archived.
+- Requests that were approved or declined since are pending again. Later accounts, cores, requests, series and idempotency keys are gone, and their ids will be given to new ones.
+- Tokens that were replaced since work again, even those of people who were shut out. Tokens that were issued since don't work.
+
+So before anyone approves again:
+1. Stop every copy of the server before you restore. Then start one that only the admin can reach.
+2. Issue a new token for every account in `GET /accounts` but the admin's own, and don't pass any on yet. ADMIN_TOKEN is a setting, so check that it's the current one.
+3. Record the lost accounts and cores again.
+4. Record every cut that was approved since the backup, going by records kept outside the desk and by the cores themselves. If its request is pending, approve it, with `only` for part of a series. If the request is gone, first send it again with its researcher's token. Decline again what was declined.
+5. Check each core's `GET /cores/:id/cuts` against those records.
+6. Let people back in, and give the new tokens to those who should still have one. Tell them to look up any id that they noted since the backup, since it may now be another request's, and to send again what's missing.
+
 ## Routes
 Depths are whole millimetres down the borehole. A fraction is of the whole cross section, from 0.0001 to 0.5, with up to four places. The admin is a curator who also manages the accounts.
 
