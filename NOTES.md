@@ -1,7 +1,7 @@
 # Notes
 
 ## Open questions
-- Should a researcher see how many requests other people have on a core? The ticket counts "the core's requests" wherever a core is shown, but that would break rule 4, which it doesn't mention. Until the owner says otherwise, a researcher's counts and `?status=` go by their own requests alone.
+None.
 
 ## Rules that must always hold
 1. At least half the cross section stays archived at every depth of every core, even when curators approve at the same moment.
