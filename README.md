@@ -132,7 +132,8 @@ These are proved of a calculation alone. That its route gives it the right cuts,
 - In a series' fit, a sample fits exactly if it leaves half archived beside the cuts and the earlier samples that fit. Those that fit take no depth past half between them.
 - The `stretches` of a fit, and of a new series that asks for too much, are exactly the depths where more than half would be taken.
 - A stretch's holders are exactly the researchers with a cut there.
-- Each core is paired with the counts found under its own id, or with zeros if there are none. The counting itself, whose requests are counted, and `?status=` are only tested.
+- A query passes exactly if each of its fields is in a given list, and otherwise gets 400. That every route is checked, and against the right list, is only tested.
+- Each core, and each series, is paired with the counts found under its own id, or with zeros if there are none. The counting itself, whose requests are counted, and `?status=` are only tested.
 
 **Checked by the database** as it runs, whichever route or program writes, and tested with writes that go around the routes:
 - No new cut takes any depth past half. This check shares no code with the proved one. It's made once for the depths that each statement's cuts span, which are noted in the table `cut_span`.

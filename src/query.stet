@@ -31,7 +31,17 @@ pub KnownQuery is http.Input {
   }
 }
 
-pub fn refuse_unknown(target: Str, taken: [Literal]) {
+fn refuse_unknown(target: Str, taken: [Literal]) {
+  // It passes exactly the targets whose every field is taken, and any other gets 400.
+  claim any url.parse_query(parsed) returned sent {
+    parsed == (target.cut('?').1 else "")
+      and succeeds == every field in sent {
+        any name in taken { name == field.name }
+      }
+  }
+
+  claim if fails error.Error(e) { e.status == 400 }
+
   (_, query) = target.cut('?')
   sent = url.parse_query(query else "")
   if sent.all(field => taken.any(name => name == field.name)) { return }

@@ -93,6 +93,23 @@ data Tally is Row { series_id: Int, counts: Counts }
 // One pass counts for all of the series. With a subquery for each, Postgres may read the whole
 // table once a series, if there were few when it last looked.
 fn with_counts(edit tx: Tx, shown: [Heading], asked: sql.Rows<Requests>) -> List<Series> {
+  // Each series is kept, in its place, with its own row's counts, or with zeros if it has no row.
+  claim if succeeds {
+    any Tx.all<Tally>(_, _) returned found {
+      result.size == shown.size and every i in 0..shown.size {
+        result[i].heading.value == shown[i]
+          and if found.any(tally => tally.series_id == shown[i].id.value) {
+            found.any(
+              tally => tally.series_id == shown[i].id.value
+                and tally.counts == result[i].counts.value
+            )
+          } else {
+            result[i].counts.value == Counts { pending: 0, approved: 0, declined: 0 }
+          }
+      }
+    }
+  }
+
   ids = shown.map(heading => heading.id.value)
   tallies = tx.all<Tally>("""
     select series_id,
