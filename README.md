@@ -38,7 +38,7 @@ The second approval is refused with 409, and the last two replies are:
 So before anyone approves again:
 1. Stop every copy of the server before you restore. Then start one that only the admin can reach.
 2. Issue a new token for every account in `GET /accounts` but the admin's own, and don't pass any on yet. ADMIN_TOKEN is a setting, so check that it's the current one.
-3. Record the lost accounts and cores again.
+3. Record the lost cores and accounts again, and issue those accounts' tokens.
 4. Record every cut that was approved since the backup, going by records kept outside the desk and by the cores themselves. If its request is pending, approve it, with `only` for part of a series. If the request is gone, first send it again with its researcher's token. Decline again what was declined.
 5. Check each core's `GET /cores/:id/cuts` against those records.
 6. Let people back in, and give the new tokens to those who should still have one. Tell them to look up any id that they noted since the backup, since it may now be another request's, and to send again what's missing.
