@@ -35,7 +35,8 @@ None.
 - Another researcher's request or series gets 404, as if it didn't exist. Ids are given out in order, and their gaps may show roughly how many others there are. A new series' samples have consecutive ids, but an older one's needn't.
 - A core's counts are of the requests that the caller may see: everyone's for a curator, and their own for a researcher. Each sample of a series is one request, and the series adds nothing.
 - An empty `?status=` gets 400 on `GET /cores`, as any other unknown value does. The lists of requests and series take it as no filter.
-- A stray query field gets 400 even under an `Idempotency-Key` that's been used. A spare `&` isn't a field, though a decision refuses that too.
+- A stray query field gets 400 even under an `Idempotency-Key` that's been used. But if an older build saved that very call, its repeat gets 409 `already_done`, since a 400 would say that it wasn't saved.
+- A spare `&` in a query isn't a field, though a decision refuses that too.
 - A `POST /cores` that's repeated under its `Idempotency-Key` gets its first reply, so its counts are 0, or missing if that reply was made before cores had counts.
 - Holders are given both for each stretch at its limit, and for the whole core.
 - A stretch is at its limit when exactly half is taken. Neighbouring ones are reported as one, with everyone who has a cut in any part of it.
