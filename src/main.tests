@@ -10,16 +10,24 @@ import server/scenarios {
 }
 import server/test_db
 import server/two_worlds
-import ./desk {
-  Sample, add_core, add_curator, add_researcher, admin, approve, approve_series, ask, ask_series,
-  decline, decline_series, only, end_to_end, ids_in, record_core, register, sample, sign_in,
-  with_token,
+import ./scenes/helpers/calls {
+  add_9m_core, add_core, add_curator, add_researcher, admin, approve, approve_series, ask,
+  ask_series, decline, decline_series, fit_of, only, record_core, record_name, register, sample,
+  sign_in, with_key, with_token,
+}
+import ./scenes/helpers/inputs {
+  Fate, Millis, OneOfTwo, Sample, end_to_end, good_core, good_request, good_series, pollen,
+  write_routes,
+}
+import ./scenes/helpers/replies {
+  count, counts, ids_in, interval_at, intervals_at, is_name_taken, is_over_limit, is_refused,
+}
+import ./scenes/helpers/rows {
+  block_writes, cut_count, everything_saved, force_approval, force_request, refusing_rule,
+  saved_count,
 }
 
-with scenarios
-with Keys, KeyChecks = desk.server_keys()
-
-fn with_server(scene: fn()) { test_db.run(main, database.Migrations.steps, scene) }
+with main
 
 // ## Accounts
 
@@ -102,12 +110,6 @@ test "a core runs downward, between the surface and 100 km" {
 }
 
 // ## Cores' names
-
-fn record_name(name: Str) -> Reply { record_core(admin(), name, 0, 9000) }
-
-fn is_name_taken(reply: Reply) -> Bool {
-  reply.status() == 409 and reply.text_at("code") == "name_taken"
-}
 
 test "a core can't be recorded again in another case, or with white space around its name" {
   with_server(() => {
@@ -422,8 +424,6 @@ test "a name has up to 200 characters, and a purpose up to 2,000" {
     expect ann.get("/requests/1").text_at("purpose") == "é".repeat(2_000)
   })
 }
-
-fn with_key(client: TestClient) -> TestClient { client.with_header("idempotency-key", "k") }
 
 test "a request that's sent again under its key is made once, but a token is issued afresh" {
   with_server(() => {
@@ -748,8 +748,6 @@ test "cuts are paged by their tops, and those that tie by their requests" {
 
 // ## Curators who act at once
 
-fn count(replies: [Reply], status: Int) -> Int { replies.count(reply => reply.status() == status) }
-
 test "of six approvals at once, only the two that fit get through" {
   with_server(() => {
     (ann, core) = (add_researcher("Ann"), add_core())
@@ -798,23 +796,6 @@ test "whatever fails, one of two rival approvals is saved, and its curator's ret
 }
 
 // ## Asking for a series
-
-fn add_9m_core() -> Int { record_core(admin(), "KTB-1", 0, 9000).int_at("id") }
-
-// How many of a series' samples, or of a core's requests, are pending, approved and declined.
-fn counts(reply: Reply) -> (Int, Int, Int) {
-  (reply.int_at("pending"), reply.int_at("approved"), reply.int_at("declined"))
-}
-
-fn intervals_at(reply: Reply, path: Str) -> List<(Int, Int)> {
-  List.filled_by(reply.int_at("{path}.size"), i => interval_at(reply, "{path}.{i}"))
-}
-
-fn is_refused(reply: Reply, status: Int, code: Str) -> Bool {
-  reply.status() == status and reply.text_at("code") == code
-}
-
-const pollen: List<Sample> = [(2000, 2020, "0.25"), (1000, 1020, "0.25"), (3000, 3020, "0.5")]
 
 test "each sample of a series is a pending request, in the order sent" {
   with_server(() => {
@@ -966,8 +947,6 @@ test "a researcher sees only their own series" {
 
 // ## Checking and deciding a series
 
-fn cut_count() -> Int { test_db.rows("select request_id from cut").size }
-
 // Each stretch at its limit on core 1, with its holders' names.
 fn held_stretches() -> List<((Int, Int), List<Text>)> {
   report = admin().get("/cores/1/at-limit")
@@ -977,20 +956,6 @@ fn held_stretches() -> List<((Int, Int), List<Text>)> {
       List.filled_by(report.int_at("{holders}.size"), j => report.text_at("{holders}.{j}.name"))
     (interval_at(report, "items.{i}.interval"), names)
   })
-}
-
-fn is_over_limit(reply: Reply, stretches: [(Int, Int)]) -> Bool {
-  is_refused(reply, 409, "over_limit") and intervals_at(reply, "stretches") == stretches
-}
-
-fn ints_at(reply: Reply, path: Str) -> List<Int> {
-  List.filled_by(reply.int_at("{path}.size"), i => reply.int_at("{path}.{i}"))
-}
-
-// A series' `fits`, `blocked` and `stretches`.
-fn fit_of(id: Int) -> (List<Int>, List<Int>, List<(Int, Int)>) {
-  fit = admin().get("/series/{id}/fit")
-  (ints_at(fit, "fits"), ints_at(fit, "blocked"), intervals_at(fit, "stretches"))
 }
 
 test "only a curator checks a series' fit, which changes nothing and holds nothing back" {
@@ -1539,7 +1504,6 @@ test "a core that's recorded again under its key gets its first reply, whatever 
 // ## Shutting someone out
 
 type Write = ask | approve | decline | record_core | ask_series | approve_series | decline_series
-type Millis = Int where 0 <= it <= 40
 
 // A write that's sent `sent_at` ms into the scene, and whose body takes `body` ms to arrive.
 data TimedWrite { write: Write, sent_at: Millis, body: Millis }
@@ -1554,23 +1518,6 @@ fn send(client: TestClient, write: Write, n: Int) -> Reply {
     :ask_series => ask_series(client, 1, pollen[..1])
     :approve_series => approve_series(client, n, `{}`)
     :decline_series => decline_series(client, n, `{}`)
-  }
-}
-
-// Each write that's saved adds one to this.
-fn saved_count() -> Int {
-  test_db.rows("select id from core").size
-    + test_db.rows("select id from sample_request").size
-    + test_db.rows("select id from sample_request where status <> 'pending'").size
-}
-
-// Keeps those writes waiting in the middle of their transactions.
-fn block_writes(time: Duration) {
-  with db.Pool = db.new_pool(), db.Db = test_db.of_scene() {
-    db.transaction_no_retry(tx => {
-      _ = tx.execute_and_count("lock table core, sample_request in exclusive mode")
-      wait(time)
-    })
   }
 }
 
@@ -1629,13 +1576,6 @@ test "a token's replacement waits for the writes that have begun, and later ones
 
 // ## Writes that are too large
 
-const good_request: Str = `{"core_id":1,"interval":{"top_mm":0,"bottom_mm":10},"fraction":0.1}`
-
-const good_series: Str =
-  `{"core_id":1,"samples":[{"interval":{"top_mm":0,"bottom_mm":10},"fraction":0.1}]}`
-
-const good_core: Str = `{"name":"KTB-2","interval":{"top_mm":0,"bottom_mm":10}}`
-
 test "a body of 65,537 bytes gets 413, and one of 65,536 is read" {
   with_server(() => {
     (ann, cy) = (add_researcher("Ann"), add_curator("Cy"))
@@ -1653,27 +1593,6 @@ test "a body of 65,537 bytes gets 413, and one of 65,536 is read" {
     expect saved_count() == at_first
     expect ann.post("/requests", good_request.pad_end(65_536)).status() == 201
   })
-}
-
-// Each write, with a body that it accepts, and the names of those who may send it.
-const write_routes: List<(Text, Text, List<Text>)> = [
-  ("/requests", good_request, ["Ann"]),
-  ("/series", good_series, ["Ann"]),
-  ("/cores", good_core, ["Cy", "admin"]),
-  ("/requests/1/approve", `{}`, ["Cy", "admin"]),
-  ("/requests/1/decline", `{}`, ["Cy", "admin"]),
-  ("/series/1/approve", `{}`, ["Cy", "admin"]),
-  ("/series/1/decline", `{}`, ["Cy", "admin"]),
-  ("/accounts", `{"name":"Bo","role":"researcher"}`, ["admin"]),
-  ("/accounts/2/token", "", ["admin"]),
-]
-
-fn everything_saved() -> List<List<Text?>> {
-  test_db.rows("""
-    select account::text from account union all select core::text from core
-    union all select sample_request::text from sample_request union all select cut::text from cut
-    union all select series::text from series order by 1
-    """)
 }
 
 type Excess = Int where 1 <= it <= 200_000
@@ -1880,20 +1799,6 @@ test "on each route, a stray query field doesn't change a 401, a 403 or a 413" {
 // ## The database's own rules
 // No route can break these, so the tests go around the routes.
 
-// Returns the name of the rule or constraint that refuses `statement`, or none if it's saved.
-fn refusing_rule(statement: sql.Statement) -> Text? {
-  with db.Pool = db.new_pool(), db.Db = test_db.of_scene() {
-    _ = db.execute(statement) catch e {
-      return match e.cause {
-        :constraint(name) | :foreign_key(name) | :duplicate(name) => copy name
-        else => "{e.log_tag()}"
-      }
-    }
-  }
-
-  none
-}
-
 test "the database keeps a decision final, and takes none from a researcher" {
   with_server(() => {
     (ann, core) = (add_researcher("Ann"), add_core())
@@ -1921,16 +1826,6 @@ test "the database keeps a decision final, and takes none from a researcher" {
       """)
       == "request_starts_pending"
   })
-}
-
-// Approves some requests in one statement, with no check at all.
-fn force_approval(ids: [Int]) -> sql.Statement {
-  """
-    with approved as (
-      update sample_request set status = 'approved', decided_by = 1, decided_at = now()
-      where id = any({ids}) returning *)
-    insert into cut select id, researcher_id, core_id, top_mm, bottom_mm, fraction from approved
-    """
 }
 
 test "the database keeps half archived by itself" {
@@ -2051,14 +1946,6 @@ test "the database keeps a series as it was asked for, with its own researcher's
         == "sample_is_of_its_series"
     }
   })
-}
-
-// Adds a request on core 1 with no check at all.
-fn force_request(researcher_id: Int, top_mm: Int, bottom_mm: Int) -> sql.Statement {
-  """
-    insert into sample_request (researcher_id, core_id, top_mm, bottom_mm, fraction, purpose)
-    values ({researcher_id}, 1, {top_mm}, {bottom_mm}, 0.1, '')
-    """
 }
 
 test "the database keeps each request inside its core" {
@@ -2261,8 +2148,6 @@ test "no run of requests breaks one of the database's rules, or gets a 500" (
 // Each scene is played in two worlds that differ in Ann's requests, and Bo has to be sent the same
 // bytes in both. Ids are given out in order, so both worlds use up as many.
 
-type Fate = pending | approved | declined
-
 // Makes two requests for all that may be cut of the depths, and has the first decided.
 fn ask_twice(client: TestClient, core: Int, fate: Fate) -> Reply {
   id = ask(client, core, 0, 100, "0.5").int_at("id")
@@ -2359,7 +2244,6 @@ const model_length = 8
 
 type Place = Int where 0 <= it < model_length
 type Eighths = Int where 1 <= it <= 4
-type OneOfTwo = Int where 0 <= it <= 1
 
 data Wish { who: OneOfTwo, core: OneOfTwo, ends: (Place, Place), eighths: Eighths }
 data Millimetre { eighths: Int = 0, holders: Set<Int> = Set() }
@@ -2370,10 +2254,6 @@ fn runs(is_marked: [Bool]) -> List<(Int, Int)> {
   tops =
     List.filled_by(size, at => at).filter(at => is_marked[at] and is_marked.get(at - 1) != true)
   tops.map(top => (top, top + (is_marked[top..].find(false) else size - top)))
-}
-
-fn interval_at(reply: Reply, path: Str) -> (Int, Int) {
-  (reply.int_at("{path}.top_mm"), reply.int_at("{path}.bottom_mm"))
 }
 
 fn expect_page(core_id: Int, model: [Millimetre], after: Int, limit: Int) {
@@ -2435,6 +2315,7 @@ test "approvals, refusals and reports agree with a plain model" (wishes: [Wish; 
 // The same model, for series of the first core. Each round asks for one, and then takes one step
 // on any of the series so far, so samples are left pending while others are decided around them.
 type Step = approve_what_fits | approve | decline
+
 type RoundIndex = Int where 0 <= it < 5
 
 data Part { ends: (Place, Place), eighths: Eighths }

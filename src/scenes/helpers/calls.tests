@@ -1,19 +1,15 @@
-// Steps that the scenes share. A scene runs the real server beside an empty database, on a
-// simulated network and clock.
+// The calls that scenes make to the desk's routes.
 import json
-import keys { FakeKeys }
 import server/scenarios { Reply, TestClient, as_user }
-
-const admin_token: Str = "the admin's token for tests"
-
-// The test database accepts any client, so its password is empty.
-pub fn server_keys() -> FakeKeys {
-  FakeKeys.with_keys([("DATABASE_URL", "".bytes), ("ADMIN_TOKEN", admin_token.bytes)])
-}
+import ../../main { admin_token }
+import ./inputs { Sample }
+import ./replies { intervals_at, ints_at }
 
 pub fn with_token(name: Str, token: Str) -> TestClient {
   as_user(name).with_header("authorization", "Bearer {token}")
 }
+
+pub fn with_key(client: TestClient) -> TestClient { client.with_header("idempotency-key", "k") }
 
 pub fn admin() -> TestClient { with_token("admin", admin_token) }
 
@@ -43,8 +39,12 @@ pub fn record_core(client: TestClient, name: Str, top_mm: Int, bottom_mm: Int) -
   client.post("/cores", body.finish())
 }
 
+pub fn record_name(name: Str) -> Reply { record_core(admin(), name, 0, 9000) }
+
 // Adds a core that runs from 0 to 10 m, and returns its id.
 pub fn add_core(name: Str = "KTB-1") -> Int { record_core(admin(), name, 0, 10_000).int_at("id") }
+
+pub fn add_9m_core() -> Int { record_core(admin(), "KTB-1", 0, 9000).int_at("id") }
 
 fn sample_fields(top_mm: Int, bottom_mm: Int, fraction: Str) -> json.Writer {
   number = json.parse(fraction).root().tree() catch _ { panic("a fraction is a JSON number") }
@@ -80,9 +80,6 @@ pub fn sample(
   approve(admin(), ask(client, core_id, top_mm, bottom_mm, fraction).int_at("id"))
 }
 
-// A sample's top, bottom and fraction.
-pub type Sample = (Int, Int, Text)
-
 pub fn ask_series(
   client: TestClient,
   core_id: Int,
@@ -97,16 +94,6 @@ pub fn ask_series(
   )
 }
 
-// Returns `count` samples, each 10 mm long, that lie end to end.
-pub fn end_to_end(count: Int, fraction: Str, from: Int = 0) -> List<Sample> {
-  List.filled_by(count, i => (from + 10 * i, from + 10 * i + 10, "{fraction}"))
-}
-
-// Returns the ids in a page of a list.
-pub fn ids_in(page: Reply) -> List<Int> {
-  List.filled_by(page.int_at("items.size"), i => page.int_at("items.{i}.id"))
-}
-
 // The body that decides just these samples of a series.
 pub fn only(ids: [Int]) -> Text { json.object().put("only", copy ids).finish() }
 
@@ -116,4 +103,10 @@ pub fn approve_series(client: TestClient, id: Int, body: Str = "") -> Reply {
 
 pub fn decline_series(client: TestClient, id: Int, body: Str = "") -> Reply {
   client.post("/series/{id}/decline", body)
+}
+
+// A series' `fits`, `blocked` and `stretches`.
+pub fn fit_of(id: Int) -> (List<Int>, List<Int>, List<(Int, Int)>) {
+  fit = admin().get("/series/{id}/fit")
+  (ints_at(fit, "fits"), ints_at(fit, "blocked"), intervals_at(fit, "stretches"))
 }
