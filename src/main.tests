@@ -11,20 +11,20 @@ import server/scenarios {
 import server/test_db
 import server/two_worlds
 import ./scenes/helpers/calls {
-  add_9m_core, add_core, add_curator, add_researcher, admin, approve, approve_series, ask,
-  ask_series, decline, decline_series, fit_of, only, record_core, record_name, register, sample,
-  sign_in, with_key, with_token,
+  add_core, add_curator, add_researcher, admin, approve, approve_series, ask, ask_series, decline,
+  decline_series, fit_of, only, record_core, record_name, register, sample, sign_in, with_key,
+  with_token,
 }
 import ./scenes/helpers/inputs {
   Fate, Millis, OneOfTwo, Sample, end_to_end, good_core, good_request, good_series, pollen,
   write_routes,
 }
 import ./scenes/helpers/replies {
-  count, counts, ids_in, interval_at, intervals_at, is_name_taken, is_over_limit, is_refused,
+  counts_in, how_many_got, ids_in, interval_at, intervals_at, is_name_taken, is_over_limit,
+  is_refused,
 }
 import ./scenes/helpers/rows {
   block_writes, cut_count, everything_saved, force_approval, force_request, refusing_rule,
-  saved_count,
 }
 
 with main
@@ -68,7 +68,7 @@ test "an approval that's under way isn't saved once its curator's token has been
       },
     )
 
-    expect approval.status() == 401 and test_db.rows("select * from cut").is_empty()
+    expect approval.status() == 401 and cut_count() == 0
   })
 }
 
@@ -138,7 +138,7 @@ test "of two curators who record one core at the same moment, one is refused" {
   with_server(() => {
     (curators, names) = ([add_curator("Cy"), add_curator("Di")], ["Hole 7", "HOLE 7"])
     replies = tasks.map_index(2, i => record_core(curators[i], names[i], 0, 9000))
-    expect count(replies, 201) == 1 and replies.count(is_name_taken) == 1
+    expect how_many_got(replies, 201) == 1 and replies.count(is_name_taken) == 1
   })
 }
 
@@ -469,7 +469,7 @@ test "each decision makes room for one more request, even if several are sent at
 
     expect decline(admin(), 2).status() == 200
     replies = tasks.map_index(3, _ => ask(ann, 1, 0, 10, "0.1"))
-    expect count(replies, 201) == 1 and count(replies, 409) == 2
+    expect how_many_got(replies, 201) == 1 and how_many_got(replies, 409) == 2
   })
 }
 
@@ -495,7 +495,7 @@ test "a curator approves a request once, and a researcher never can" {
     id = ask(ann, add_core(), 100, 200, "0.25").int_at("id")
     expect approve(ann, id).status() == 403 and approve(bo, id).status() == 403
     expect approve(anonymous(), id).status() == 401 and approve(cy, id + 1).status() == 404
-    expect test_db.rows("select * from cut").is_empty()
+    expect cut_count() == 0
 
     approved = approve(cy, id)
     expect approved.text_at("status") == "approved" and approved.int_at("decided_by") == 4
@@ -561,7 +561,7 @@ test "a decision is only saved if nothing came with it, and who is calling is ch
   with_server(() => {
     (ann, cy, core) = (add_researcher("Ann"), add_curator("Cy"), add_core())
     ids = empty_bodies.map(_ => ask(ann, core, 0, 10, "0.1").int_at("id"))
-    at_first = saved_count()
+    at_first = everything_saved()
 
     var unwanted = List<(Text, Text)>()
     for body in other_bodies { unwanted.push(("", body)) }
@@ -575,7 +575,7 @@ test "a decision is only saved if nothing came with it, and who is calling is ch
       }
     }
 
-    expect saved_count() == at_first and test_db.rows("select * from cut").is_empty()
+    expect everything_saved() == at_first and cut_count() == 0
     for i, body in empty_bodies {
       expect cy.post("/requests/{ids[i]}/{verb}", body, body_type).status() == 200
     }
@@ -596,7 +596,7 @@ test "no field, of any name or value, gets a decision saved" (name: Text, value:
       expect admin().post("/series/1/{verb}?{name.percent_encode()}=1", "").status() == 400
     }
 
-    expect counts(admin().get("/series/1")) == (3, 0, 0)
+    expect counts_in(admin().get("/series/1")) == (3, 0, 0)
     expect admin().get("/requests/1").text_at("status") == "pending"
   })
 }
@@ -617,7 +617,7 @@ test "a refusal names the depths that would go over, and changes nothing" {
       == "less than half would stay archived in the stretch from 200 to 300 mm, and in 1 more below that"
 
     expect ann.get("/requests/{id}").text_at("status") == "pending"
-    expect test_db.rows("select * from cut").size == 3
+    expect cut_count() == 3
     expect decline(admin(), id).status() == 200
   })
 }
@@ -755,8 +755,8 @@ test "of six approvals at once, only the two that fit get through" {
     ids = List.filled_by(6, i => ask(ann, core, i, 100 + i, "0.25").int_at("id"))
 
     replies = tasks.map_index(6, i => approve(curators[i % 2], ids[i]))
-    expect count(replies, 200) == 2 and count(replies, 409) == 4
-    expect test_db.rows("select * from cut").size == 2
+    expect how_many_got(replies, 200) == 2 and how_many_got(replies, 409) == 4
+    expect cut_count() == 2
   })
 }
 
@@ -771,8 +771,8 @@ test "a request that three curators decide at once is decided once" {
       approve(curators[i], id)
     })
 
-    expect count(replies, 200) == 1 and count(replies, 409) == 2
-    expect test_db.rows("select * from cut").size == if replies[1].status() == 200 { 0 } else { 1 }
+    expect how_many_got(replies, 200) == 1 and how_many_got(replies, 409) == 2
+    expect cut_count() == if replies[1].status() == 200 { 0 } else { 1 }
   })
 }
 
@@ -786,7 +786,7 @@ test "whatever fails, one of two rival approvals is saved, and its curator's ret
 
     replies = simulate(() => tasks.map_index(2, i => approve(curators[i], ids[i])))
     retries = tasks.map_index(2, i => approve(curators[i], ids[i]))
-    expect count(retries, 200) == 1
+    expect how_many_got(retries, 200) == 1
 
     (winner, loser) = if retries[0].status() == 200 { (0, 1) } else { (1, 0) }
     expect replies[loser].end is not :status(200)
@@ -799,7 +799,7 @@ test "whatever fails, one of two rival approvals is saved, and its curator's ret
 
 test "each sample of a series is a pending request, in the order sent" {
   with_server(() => {
-    (ann, core) = (add_researcher("Ann"), add_9m_core())
+    (ann, core) = (add_researcher("Ann"), add_core())
     expect not ask(ann, core, 0, 10, "0.1").contains("series_id")
 
     asked = ask_series(ann, core, pollen, "pollen")
@@ -826,7 +826,7 @@ test "each sample of a series is a pending request, in the order sent" {
 
 test "a series has 1 to 500 samples, and is refused whole if one would be" {
   with_server(() => {
-    (ann, core) = (add_researcher("Ann"), add_9m_core())
+    (ann, core) = (add_researcher("Ann"), add_core())
     at_first = everything_saved()
     for size in [0, 501] {
       expect ask_series(ann, core, end_to_end(size, "0.1")).status() == 400
@@ -848,7 +848,7 @@ test "a series has 1 to 500 samples, and is refused whole if one would be" {
     expect everything_saved() == at_first
 
     upward = end_to_end(500, "0.5").reversed()
-    expect counts(ask_series(ann, core, upward)) == (500, 0, 0)
+    expect counts_in(ask_series(ann, core, upward)) == (500, 0, 0)
     expect test_db.rows("select top_mm from sample_request order by id").map(row => row[0])
       == upward.map(((top, _, _)) => some("{top}"))
   })
@@ -856,7 +856,7 @@ test "a series has 1 to 500 samples, and is refused whole if one would be" {
 
 test "a series' samples may overlap, unless they alone would take more than half" {
   with_server(() => {
-    (ann, core) = (add_researcher("Ann"), add_9m_core())
+    (ann, core) = (add_researcher("Ann"), add_core())
     expect sample(add_researcher("Bo"), core, 0, 9000, "0.5").status() == 200
     at_first = everything_saved()
 
@@ -890,7 +890,7 @@ test "series that are sent at once can't pass the 10,000 between them" {
     for id in [1, 2] { expect decline(admin(), id).status() == 200 }
 
     replies = tasks.map_index(3, _ => ask_series(ann, core, end_to_end(2, "0.1")))
-    expect count(replies, 201) == 1 and count(replies, 409) == 2
+    expect how_many_got(replies, 201) == 1 and how_many_got(replies, 409) == 2
   })
 }
 
@@ -908,7 +908,7 @@ test "series are listed in pages, by core, and by what has become of their sampl
     for id in [1, 2, 8] { expect approve(cy, id).status() == 200 }
     for id in [3, 4] { expect decline(cy, id).status() == 200 }
     shown = [1, 2, 3].map(id => cy.get("/series/{id}"))
-    expect shown.map(counts) == [(0, 2, 1), (0, 0, 1), (3, 0, 0)]
+    expect shown.map(counts_in) == [(0, 2, 1), (0, 0, 1), (3, 0, 0)]
     expect cy.get("/series").json_at("items") == "[{shown.map(reply => copy reply.body).join(",")}]"
 
     lists: List<(Text, List<Int>)> = [
@@ -935,7 +935,7 @@ test "series are listed in pages, by core, and by what has become of their sampl
 test "a researcher sees only their own series" {
   with_server(() => {
     (ann, bo) = (add_researcher("Ann"), add_researcher("Bo"))
-    id = ask_series(ann, add_9m_core(), pollen).int_at("id")
+    id = ask_series(ann, add_core(), pollen).int_at("id")
 
     hers = bo.get("/series/{id}")
     expect hers.status() == 404 and hers.body == bo.get("/series/{id + 1}").body
@@ -960,7 +960,7 @@ fn held_stretches() -> List<((Int, Int), List<Text>)> {
 
 test "only a curator checks a series' fit, which changes nothing and holds nothing back" {
   with_server(() => {
-    (ann, cy, core) = (add_researcher("Ann"), add_curator("Cy"), add_9m_core())
+    (ann, cy, core) = (add_researcher("Ann"), add_curator("Cy"), add_core())
     _ = ask_series(ann, core, pollen)
     at_first = everything_saved()
     expect cy.get("/series/1/fit").body == `{"fits":[1,2,3],"blocked":[],"stretches":[]}`
@@ -977,14 +977,14 @@ test "only a curator checks a series' fit, which changes nothing and holds nothi
 test "a curator approves a series once, and each sample has its own cut" {
   with_server(() => {
     (ann, cy) = (add_researcher("Ann"), add_curator("Cy"))
-    id = ask_series(ann, add_9m_core(), pollen, "pollen").int_at("id")
+    id = ask_series(ann, add_core(), pollen, "pollen").int_at("id")
     for (client, status) in [(ann, 403), (anonymous(), 401)] {
       expect approve_series(client, id).status() == status
       expect decline_series(client, id).status() == status
     }
 
     approved = approve_series(cy, id)
-    expect approved.status() == 200 and counts(approved) == (0, 3, 0)
+    expect approved.status() == 200 and counts_in(approved) == (0, 3, 0)
     expect ann.get("/series/{id}").body == approved.body
     expect ann.get("/requests/3").int_at("decided_by") == 3
     expect test_db.rows("select cut::text from cut order by request_id")
@@ -1001,7 +1001,7 @@ test "a curator approves a series once, and each sample has its own cut" {
 test "a series that doesn't fit is refused whole, and what fits can be approved by itself" {
   with_server(() => {
     (ann, bo, cy) = (add_researcher("Ann"), add_researcher("Bo"), add_curator("Cy"))
-    core = add_9m_core()
+    core = add_core()
     expect sample(bo, core, 1000, 2000, "0.25").status() == 200
     id = ask_series(ann, core, [
       (1000, 1100, "0.25"),
@@ -1016,13 +1016,13 @@ test "a series that doesn't fit is refused whole, and what fits can be approved 
     expect fit_of(id) == ([a, c, e], [b, d], over)
     expect is_over_limit(approve_series(cy, id), over)
     expect is_over_limit(approve_series(cy, id, only([b, c])), [(1100, 1150)])
-    expect counts(ann.get("/series/{id}")) == (5, 0, 0) and cut_count() == 1
+    expect counts_in(ann.get("/series/{id}")) == (5, 0, 0) and cut_count() == 1
 
-    expect counts(approve_series(cy, id, only([e, a, c]))) == (2, 3, 0)
+    expect counts_in(approve_series(cy, id, only([e, a, c]))) == (2, 3, 0)
     expect fit_of(id) == ([], [b, d], over)
     expect is_refused(decline_series(cy, id, only([b, a])), 409, "already_decided")
     expect ids_in(ann.get("/requests?status=pending")) == [b, d]
-    expect counts(decline_series(cy, id, `{}`)) == (0, 3, 2)
+    expect counts_in(decline_series(cy, id, `{}`)) == (0, 3, 2)
     expect held_stretches() == [((1000, 1200), ["Ann", "Bo"]), ((2010, 2030), ["Ann"])]
     expect ids_in(cy.get("/series?status=declined")) == [id]
     expect ids_in(cy.get("/series?status=pending")).is_empty()
@@ -1051,7 +1051,7 @@ const other_choices: List<Text> = [
 test "a series isn't decided if anything but its own samples' ids came with the call" {
   verb = each("approve", "decline")
   with_server(() => {
-    (ann, cy, core) = (add_researcher("Ann"), add_curator("Cy"), add_9m_core())
+    (ann, cy, core) = (add_researcher("Ann"), add_curator("Cy"), add_core())
     _ = (
       ask_series(ann, core, three_metres),
       ask(ann, core, 0, 10, "0.1"),
@@ -1083,17 +1083,17 @@ test "a series isn't decided if anything but its own samples' ids came with the 
 
 test "a sample can be decided alone, and the series then decides the rest" {
   with_server(() => {
-    (ann, cy, core) = (add_researcher("Ann"), add_curator("Cy"), add_9m_core())
+    (ann, cy, core) = (add_researcher("Ann"), add_curator("Cy"), add_core())
     _ = (ask_series(ann, core, three_metres), ask(ann, core, 0, 10, "0.1"))
     expect decline(cy, 2).int_at("series_id") == 1
-    expect counts(approve_series(cy, 1)) == (0, 2, 1)
+    expect counts_in(approve_series(cy, 1)) == (0, 2, 1)
     expect ids_in(ann.get("/requests?status=pending")) == [4]
   })
 }
 
 test "an id from elsewhere is refused before a decided sample, and that before the limit" {
   with_server(() => {
-    (ann, core) = (add_researcher("Ann"), add_9m_core())
+    (ann, core) = (add_researcher("Ann"), add_core())
     _ = ask_series(ann, core, three_metres)
     expect sample(ann, core, 0, 10, "0.5").status() == 200 and approve(admin(), 2).status() == 200
 
@@ -1108,9 +1108,9 @@ test "a series that's sent or decided again under its key gets its first reply" 
     (ann, core) = (with_key(add_researcher("Ann")), add_core())
     (cy, di) = (with_key(add_curator("Cy")), with_key(add_curator("Di")))
     for _ in 0..2 {
-      expect counts(ask_series(ann, core, pollen)) == (3, 0, 0)
-      expect counts(approve_series(cy, 1, only([2]))) == (2, 1, 0)
-      expect counts(decline_series(di, 1)) == (0, 1, 2)
+      expect counts_in(ask_series(ann, core, pollen)) == (3, 0, 0)
+      expect counts_in(approve_series(cy, 1, only([2]))) == (2, 1, 0)
+      expect counts_in(decline_series(di, 1)) == (0, 1, 2)
     }
 
     expect is_refused(approve_series(cy, 1, only([3])), 409, "key_reused")
@@ -1122,15 +1122,16 @@ test "a series that's sent or decided again under its key gets its first reply" 
 
 test "of two rival series that are approved at once, one is cut whole and the other not at all" {
   with_server(() => {
-    core = add_9m_core()
+    core = add_core()
     _ = ask_series(add_researcher("Ann"), core, end_to_end(200, "0.5"))
     _ = ask_series(add_researcher("Bo"), core, end_to_end(200, "0.5", from: 1995))
     curators = [add_curator("Cy"), add_curator("Di")]
 
     replies = tasks.map_index(2, i => approve_series(curators[i], i + 1))
     (winner, loser) = if replies[0].status() == 200 { (0, 1) } else { (1, 0) }
-    expect counts(replies[winner]) == (0, 200, 0) and is_over_limit(replies[loser], [(1995, 2000)])
-    expect cut_count() == 200 and counts(admin().get("/series/{loser + 1}")) == (200, 0, 0)
+    expect counts_in(replies[winner]) == (0, 200, 0)
+      and is_over_limit(replies[loser], [(1995, 2000)])
+    expect cut_count() == 200 and counts_in(admin().get("/series/{loser + 1}")) == (200, 0, 0)
   })
 }
 
@@ -1158,7 +1159,7 @@ test "of curators who name one sample at once, in a series or alone, only one de
     expect replies.count(reply => is_refused(reply, 409, "already_decided")) == 2
     winner = replies.find_where(reply => reply.status() == 200) else panic("nobody decided it")
     expected = [(1, 2, 0), (1, 0, 2), (2, 1, 0)][winner]
-    expect counts(admin().get("/series/1")) == expected and cut_count() == expected.1
+    expect counts_in(admin().get("/series/1")) == expected and cut_count() == expected.1
   })
 }
 
@@ -1173,7 +1174,7 @@ test "whatever fails, a series is recorded whole or not at all, and a retry reco
     if first.end is :status(201) { expect saved == 1 }
 
     retry = ask_series(ann, core, pollen)
-    expect counts(retry) == (3, 0, 0) and ann.get("/series").json_at("items") == "[{retry.body}]"
+    expect counts_in(retry) == (3, 0, 0) and ann.get("/series").json_at("items") == "[{retry.body}]"
     expect ids_in(ann.get("/requests")).size == 3
   })
 }
@@ -1186,7 +1187,7 @@ test "whatever fails, a series is approved or declined whole or not at all" {
     (approval, refusal) =
       simulate(() => tasks.all(() => approve_series(cy, 1), () => decline_series(di, 1)))
 
-    now = counts(admin().get("/series/1"))
+    now = counts_in(admin().get("/series/1"))
     expect [(3, 0, 0), (0, 3, 0), (0, 0, 3)].has(now) and cut_count() == now.1
     if approval.end is :status(200) { expect now == (0, 3, 0) }
     if refusal.end is :status(200) { expect now == (0, 0, 3) }
@@ -1330,7 +1331,7 @@ test "each listing has all that was saved before it, and no part of a series wit
       },
     )
 
-    expect count(replies, 201) == sendings.size
+    expect how_many_got(replies, 201) == sendings.size
     saved = stored_requests()
     for i, (listing, reader, path) in listings {
       ids = ids_to_the_end(reader, path, first_pages[i])
@@ -1367,14 +1368,14 @@ fn core_counts(client: TestClient) -> (Int, Int, Int) {
     expect client.get("/cores?status={status}").json_at("items") == listed
   }
 
-  counts(shown)
+  counts_in(shown)
 }
 
 test "a new core has no requests in any status" {
   with_server(() => {
     cy = add_curator("Cy")
     recorded = record_core(cy, "KTB-1", 0, 9000)
-    expect recorded.status() == 201 and counts(recorded) == (0, 0, 0)
+    expect recorded.status() == 201 and counts_in(recorded) == (0, 0, 0)
     expect core_counts(cy) == (0, 0, 0)
   })
 }
@@ -1382,7 +1383,7 @@ test "a new core has no requests in any status" {
 test "a core's counts follow each decision, and a researcher's are of their own requests" {
   with_server(() => {
     (ann, bo, cy) = (add_researcher("Ann"), add_researcher("Bo"), add_curator("Cy"))
-    core = add_9m_core()
+    core = add_core()
     _ = ask(ann, core, 1000, 2000, "0.5")
     _ = (ask(bo, core, 1500, 2500, "0.25"), ask(bo, core, 4000, 4100, "0.25"))
     expect core_counts(cy) == (3, 0, 0)
@@ -1396,13 +1397,13 @@ test "a core's counts follow each decision, and a researcher's are of their own 
 
 test "each sample counts as one of its core's requests, and its series adds nothing" {
   with_server(() => {
-    (ann, cy, core) = (add_researcher("Ann"), add_curator("Cy"), add_9m_core())
+    (ann, cy, core) = (add_researcher("Ann"), add_curator("Cy"), add_core())
     _ = ask_series(ann, core, List.filled_by(5, i => (1000 * i, 1000 * i + 1000, "0.25")))
     _ = ask(ann, core, 6000, 7000, "0.25")
     expect core_counts(cy) == (6, 0, 0)
 
     expect approve_series(cy, 1, only([1, 2])).status() == 200
-    expect counts(decline_series(cy, 1)) == (0, 2, 3)
+    expect counts_in(decline_series(cy, 1)) == (0, 2, 3)
     expect core_counts(cy) == (1, 2, 3) and core_counts(ann) == (1, 2, 3)
   })
 }
@@ -1410,7 +1411,7 @@ test "each sample counts as one of its core's requests, and its series adds noth
 test "cores are listed in pages, by what has become of their requests" {
   with_server(() => {
     (ann, cy) = (add_researcher("Ann"), add_curator("Cy"))
-    ids = ["P", "Q", "R", "S", "T"].map(name => record_name(name).int_at("id"))
+    ids = ["P", "Q", "R", "S", "T"].map(name => add_core(name))
     (p, q, r, t) = (ids[0], ids[1], ids[2], ids[4])
     for core in [p, r, r, t] { _ = ask(ann, core, 0, 10, "0.25") }
     expect sample(ann, q, 0, 10, "0.25").status() == 200
@@ -1459,7 +1460,7 @@ test "cores that are read while curators decide have each request once, and fit 
         else => {
           listed = tallies_in(admin().get("/cores?status=pending"))
           expect listed.size <= 1 and listed.all(((_, now)) => possible.has(now) and now.0 > 0)
-          expect possible.has(counts(admin().get("/cores/{core}")))
+          expect possible.has(counts_in(admin().get("/cores/{core}")))
         }
       }
     })
@@ -1521,6 +1522,13 @@ fn send(client: TestClient, write: Write, n: Int) -> Reply {
   }
 }
 
+// Each write that's saved adds one to this.
+fn writes_saved() -> Int {
+  test_db.rows("select id from core").size
+    + test_db.rows("select id from sample_request").size
+    + test_db.rows("select id from sample_request where status <> 'pending'").size
+}
+
 test "once a token has been replaced, nothing more is saved under it, whatever was under way" (
   writes: [TimedWrite; 4],
   replaced_at: Millis,
@@ -1531,7 +1539,7 @@ test "once a token has been replaced, nothing more is saved under it, whatever w
     (ann, cy, core) = (add_researcher("Ann"), add_curator("Cy"), add_core())
     for _ in writes { _ = ask(ann, core, 0, 10, "0.1") }
     for _ in writes { _ = ask_series(ann, core, [(10, 20, "0.1")]) }
-    at_first = saved_count()
+    at_first = writes_saved()
 
     (_, replies, when_shut_out) = tasks.all(
       () => block_writes(1ms * blocked_for),
@@ -1544,13 +1552,14 @@ test "once a token has been replaced, nothing more is saved under it, whatever w
       () => {
         wait(1ms * replaced_at)
         _ = (sign_in("Ann", 2), sign_in("Cy", 3))
-        saved_count()
+        writes_saved()
       },
     )
 
-    expect saved_count() == when_shut_out
-    accepted = count(replies, 200) + count(replies, 201)
-    expect accepted == when_shut_out - at_first and count(replies, 401) == writes.size - accepted
+    expect writes_saved() == when_shut_out
+    accepted = how_many_got(replies, 200) + how_many_got(replies, 201)
+    expect accepted == when_shut_out - at_first
+      and how_many_got(replies, 401) == writes.size - accepted
   })
 }
 
@@ -1580,7 +1589,7 @@ test "a body of 65,537 bytes gets 413, and one of 65,536 is read" {
   with_server(() => {
     (ann, cy) = (add_researcher("Ann"), add_curator("Cy"))
     _ = ask(ann, add_core(), 0, 10, "0.1")
-    at_first = saved_count()
+    at_first = everything_saved()
 
     expect ask(ann, 1, 0, 10, "0.1", "a".repeat(70_000)).text_at("error")
       == "the request is too large"
@@ -1590,7 +1599,7 @@ test "a body of 65,537 bytes gets 413, and one of 65,536 is read" {
       expect cy.post("/requests/1/{verb}", `{}`.pad_end(65_537)).status() == 413
     }
 
-    expect saved_count() == at_first
+    expect everything_saved() == at_first
     expect ann.post("/requests", good_request.pad_end(65_536)).status() == 201
   })
 }
@@ -1627,7 +1636,7 @@ test "each write that's too large is refused, whoever sends it and however, and 
 // Adds a core, a request and a series, each with the id 1, and returns their researcher.
 fn add_one_of_each() -> TestClient {
   ann = add_researcher("Ann")
-  _ = (ask(ann, add_9m_core(), 0, 10, "0.1"), ask_series(ann, 1, pollen))
+  _ = (ask(ann, add_core(), 0, 10, "0.1"), ask_series(ann, 1, pollen))
   ann
 }
 
@@ -1904,7 +1913,7 @@ test "the database keeps a pending request as it was asked for" {
       "update sample_request set researcher_id = 3",
       "update sample_request set core_id = 2",
       "update sample_request set top_mm = 9",
-      "update sample_request set bottom_mm = 10001",
+      "update sample_request set bottom_mm = 9001",
       "update sample_request set fraction = 0.5",
       "update sample_request set purpose = ''",
       "update sample_request set requested_at = requested_at - interval '1 day'",
@@ -2067,7 +2076,7 @@ test "a database from before series still opens, and its cuts count against a se
     expect not ann.get("/requests/1").contains("series_id")
     expect ask_series(ann, 1, pollen).status() == 201
     expect is_over_limit(approve_series(admin(), 1), [(1010, 1020)])
-    expect counts(approve_series(admin(), 1, only([2, 4]))) == (1, 2, 0)
+    expect counts_in(approve_series(admin(), 1, only([2, 4]))) == (1, 2, 0)
   })
 }
 
@@ -2185,7 +2194,7 @@ test "nothing that Bo is sent depends on whether Ann has requests, or on their f
     }
 
     _ = bo.get("/requests?limit=2")
-    _ = (ask(bo, core, 0, 100, "0.5"), ask(bo, core, 0, 10_001, "0.5"))
+    _ = (ask(bo, core, 0, 100, "0.5"), ask(bo, core, 0, 9001, "0.5"))
     _ = ask(with_key(bo), core, 100, 200, "0.5")
     for limit in 1..=4 {
       page = bo.get("/requests?limit={limit}")
@@ -2299,9 +2308,7 @@ test "approvals, refusals and reports agree with a plain model" (wishes: [Wish; 
           model[at].holders.add(wish.who + 2)  // The admin's account comes before theirs.
         }
       } else {
-        named =
-          List.filled_by(reply.int_at("stretches.size"), i => interval_at(reply, "stretches.{i}"))
-        expect reply.status() == 409 and named == over
+        expect is_over_limit(reply, over)
       }
     }
 
@@ -2455,7 +2462,7 @@ fn expect_cores(client: TestClient, query: Str, wanted: [Tally], after: Str = ""
 
 fn expect_counts(client: TestClient, seen: [Asked]) {
   whole = [1, 2, 3, 4].map(id => tally_of(seen, id))
-  for (id, wanted) in whole { expect counts(client.get("/cores/{id}")) == wanted }
+  for (id, wanted) in whole { expect counts_in(client.get("/cores/{id}")) == wanted }
   expect_cores(client, "", whole)
   for fate in Fate.all {
     expect_cores(client, "&status={fate}", whole.filter(((id, _)) => number_of(seen, id, fate) > 0))

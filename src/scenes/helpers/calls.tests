@@ -41,10 +41,8 @@ pub fn record_core(client: TestClient, name: Str, top_mm: Int, bottom_mm: Int) -
 
 pub fn record_name(name: Str) -> Reply { record_core(admin(), name, 0, 9000) }
 
-// Adds a core that runs from 0 to 10 m, and returns its id.
-pub fn add_core(name: Str = "KTB-1") -> Int { record_core(admin(), name, 0, 10_000).int_at("id") }
-
-pub fn add_9m_core() -> Int { record_core(admin(), "KTB-1", 0, 9000).int_at("id") }
+// Adds a core that runs from 0 to 9000 mm, and returns its id.
+pub fn add_core(name: Str = "KTB-1") -> Int { record_name(name).int_at("id") }
 
 fn sample_fields(top_mm: Int, bottom_mm: Int, fraction: Str) -> json.Writer {
   number = json.parse(fraction).root().tree() catch _ { panic("a fraction is a JSON number") }

@@ -2,6 +2,8 @@
 
 pub type Millis = Int where 0 <= it <= 40
 pub type OneOfTwo = Int where 0 <= it <= 1
+
+// What becomes of a request.
 pub type Fate = pending | approved | declined
 
 // A sample's top, bottom and fraction.

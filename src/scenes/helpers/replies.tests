@@ -19,11 +19,11 @@ pub fn ids_in(page: Reply) -> List<Int> {
 }
 
 // How many of a series' samples, or of a core's requests, are pending, approved and declined.
-pub fn counts(reply: Reply) -> (Int, Int, Int) {
+pub fn counts_in(reply: Reply) -> (Int, Int, Int) {
   (reply.int_at("pending"), reply.int_at("approved"), reply.int_at("declined"))
 }
 
-pub fn count(replies: [Reply], status: Int) -> Int {
+pub fn how_many_got(replies: [Reply], status: Int) -> Int {
   replies.count(reply => reply.status() == status)
 }
 

@@ -4,19 +4,13 @@ import server/db
 import server/scenarios { wait }
 import server/test_db
 
+// A scene compares this before and after a call, to show that the call saved nothing.
 pub fn everything_saved() -> List<List<Text?>> {
   test_db.rows("""
     select account::text from account union all select core::text from core
     union all select sample_request::text from sample_request union all select cut::text from cut
     union all select series::text from series order by 1
     """)
-}
-
-// Each write that's saved adds one to this.
-pub fn saved_count() -> Int {
-  test_db.rows("select id from core").size
-    + test_db.rows("select id from sample_request").size
-    + test_db.rows("select id from sample_request where status <> 'pending'").size
 }
 
 pub fn cut_count() -> Int { test_db.rows("select request_id from cut").size }
@@ -53,7 +47,7 @@ pub fn force_approval(ids: [Int]) -> sql.Statement {
     """
 }
 
-// Keeps those writes waiting in the middle of their transactions.
+// Keeps writes to cores and requests waiting in the middle of their transactions.
 pub fn block_writes(time: Duration) {
   with db.Pool = db.new_pool(), db.Db = test_db.of_scene() {
     db.transaction_no_retry(tx => {
