@@ -1,8 +1,54 @@
-// The tables, and the rules that the database itself keeps.
+// The database as it is today: its tables, and the rules that it keeps whoever writes to it. Each
+// rule has the name that it goes by in an error, and in migrations.stet.
+//
+// ## account (id, name, role, token_hash)
+// The role is researcher, curator or admin, and account 1 is the admin's. No two have one token.
+// - Only its token changes, so a researcher never becomes a curator (account_stays_the_same).
+// - It's never deleted (account_is_never_lost).
+//
+// ## core (id, name, top_mm, bottom_mm)
+// - It runs downward, from the surface or below (core_runs_downward).
+// - It's never changed or deleted (core_never_changes, core_is_never_lost).
+// - Its name is new. core_name_key refuses the very same spelling, and taken_name any other.
+//
+// ## taken_name (key)
+// The trigger core_takes_its_name adds each new core's name_key(name). That's the name in capitals,
+// with one space in each gap, none at its ends, and no dot on an I. Twins that are older than this
+// table share a key.
+// - A key is only taken once (core_name_is_new).
+// - It's never changed or deleted (taken_name_never_changes, taken_name_is_never_freed).
+//
+// ## series (id, researcher_id, core_id, purpose, requested_at)
+// Its samples are the requests that have its id.
+// - It's never changed or deleted (series_never_changes, series_is_never_lost).
+//
+// ## sample_request (id, researcher_id, core_id, series_id, top_mm, bottom_mm, fraction, purpose,
+// requested_at, status, decided_by, decided_at)
+// The fraction is above 0 and at most 0.5, and the status is pending, approved or declined. Ids
+// come from take_request_ids(how_many), which gives a series consecutive ones.
+// - It runs downward, inside its core (request_runs_downward, request_is_inside_core).
+// - A sample has its series' researcher and core (sample_is_of_its_series).
+// - What it asks for never changes (request_stays_as_asked, request_stays_in_its_series).
+// - It starts pending, and is decided once (request_starts_pending, decision_is_final).
+// - A decision says who made it and when (decision_is_signed). That's a curator or the admin
+//   (curator_decides), and not whoever asked (nobody_decides_their_own).
+// - It has a cut exactly if it's approved (approved_request_has_cut).
+// - It's never deleted, whether it's pending (request_is_never_withdrawn) or decided
+//   (decision_is_never_lost).
+//
+// ## cut (request_id, researcher_id, core_id, top_mm, bottom_mm, fraction)
+// - It's just what its request asked for (cut_is_as_asked).
+// - It's never changed or deleted (cut_never_changes, cut_is_never_lost).
+//
+// ## cut_span (core_id, top_mm, bottom_mm)
+// The trigger note_cut_spans adds the depths that each statement's new cuts span on a core.
+// - The cuts take at most half at every depth of a new span (half_stays_archived_in_span). This is
+//   a second check of the limit, which doesn't depend on limit.stet or on the isolation level.
+//
+// The server library has tables of its own, whose names begin with st_.
 import server/db
-import server/db_rules
-import server/idempotency_sql
 import ./access
+import ./migrations
 
 // Has each later join or `exists` in this transaction read its tables once. Otherwise Postgres may
 // read one again for each row of the other, if they were small when it last looked.
@@ -12,380 +58,15 @@ pub fn join_in_one_pass(edit tx: db.Tx) {
 
 pub type Migrations {}
 
-// At startup the server runs any of these that it hasn't run before. To change a table, add a step
-// at the end, and never edit one that has run.
+// At startup the server runs any of these steps that it hasn't run before. To change the database,
+// add a group at the end, and bring the account above up to date.
 pub Migrations is db.Schema {
   plain = access.functions
-  steps = [
-    // Another app has another id, so neither starts on the other's database. Only change it if you
-    // copy this project to begin a new app.
-    db.app_id("16bf9892dbbc42fd"),
-    idempotency_sql.create_table,
-    db.step(
-      "create_account",
-      """
-        create table account (
-          id bigserial primary key,
-          name text not null,
-          role text not null check (role in ('researcher', 'curator', 'admin')));
-        insert into account (name, role) values ('admin', 'admin')
-        """,
-    ),
-    db.step("add_tokens", "alter table account add column token_hash bytea unique"),
-    db.step(
-      "create_core",
-      """
-        create table core (
-          id bigserial primary key,
-          name text not null unique,
-          top_mm bigint not null,
-          bottom_mm bigint not null,
-          constraint core_runs_downward check (0 <= top_mm and top_mm < bottom_mm))
-        """,
-    ),
-    db.step(
-      "create_sample_request",
-      """
-        create table sample_request (
-          id bigserial primary key,
-          researcher_id bigint not null references account,
-          core_id bigint not null references core,
-          top_mm bigint not null,
-          bottom_mm bigint not null,
-          fraction numeric(5, 4) not null check (0 < fraction and fraction <= 0.5),
-          purpose text not null,
-          requested_at timestamptz not null default now(),
-          status text not null default 'pending'
-            check (status in ('pending', 'approved', 'declined')),
-          constraint request_runs_downward check (0 <= top_mm and top_mm < bottom_mm));
-        create index request_by_researcher on sample_request (researcher_id, id);
-        create index request_by_core on sample_request (core_id, id);
-        create index request_by_status on sample_request (status, id);
-        create index pending_by_researcher on sample_request (researcher_id) where status = 'pending'
-        """,
-    ),
-    db.step(
-      "add_decisions",
-      """
-        alter table sample_request
-          add column decided_by bigint references account,
-          add column decided_at timestamptz,
-          add constraint decision_is_signed check (
-            (status = 'pending') = (decided_by is null)
-            and (status = 'pending') = (decided_at is null))
-        """,
-    ),
-    db_rules.on_insert("request_starts_pending", "sample_request", "new.status = 'pending'"),
-    db_rules.on_update("decision_is_final", "sample_request", "old.status = 'pending'"),
-    db_rules.on_update(
-      "curator_decides",
-      "sample_request",
-      """
-        new.status = 'pending' or exists (
-          select 1 from account where id = new.decided_by and role in ('curator', 'admin'))
-        """,
-    ),
-    // A cut repeats its request's columns, so that the limit can be checked from this table alone.
-    // The foreign key keeps them the same.
-    db.step(
-      "create_cut",
-      """
-        alter table sample_request add constraint request_as_asked
-          unique (researcher_id, id, core_id, top_mm, bottom_mm, fraction);
-        create table cut (
-          request_id bigint primary key,
-          researcher_id bigint not null,
-          core_id bigint not null,
-          top_mm bigint not null,
-          bottom_mm bigint not null,
-          fraction numeric(5, 4) not null,
-          constraint cut_is_as_asked
-            foreign key (researcher_id, request_id, core_id, top_mm, bottom_mm, fraction)
-            references sample_request (researcher_id, id, core_id, top_mm, bottom_mm, fraction));
-        create index cut_by_depth on cut (core_id, top_mm, request_id)
-        """,
-    ),
-    // A second check of the limit, which doesn't depend on limit.stet or on the isolation level. It
-    // keeps a running total down the tops and bottoms of the cuts that overlap the new one.
-    db_rules.on_insert(
-      "half_stays_archived",
-      "cut",
-      """
-        0.5 >= all (
-          select sum(edge.change) over (order by edge.depth)
-          from cut
-          cross join lateral (values (cut.top_mm, cut.fraction), (cut.bottom_mm, -cut.fraction))
-            as edge (depth, change)
-          where cut.core_id = new.core_id
-            and cut.top_mm < new.bottom_mm and cut.bottom_mm > new.top_mm)
-        """,
-    ),
-    db_rules.on_update("cut_never_changes", "cut", "false"),
-    db_rules.on_delete("cut_is_never_lost", "cut", "false"),
-    db_rules.always(
-      "approved_request_has_cut",
-      "sample_request",
-      "(status = 'approved') = exists (select 1 from cut where request_id = sample_request.id)",
-    ),
-    db_rules.on_delete("decision_is_never_lost", "sample_request", "old.status = 'pending'"),
-    // This is a plain trigger, since a rule would make a core's requests take turns to commit. They
-    // needn't, because the rules below keep a core and a request's depths from changing.
-    db.step(
-      "request_is_inside_core",
-      """
-        create function request_is_inside_core() returns trigger language plpgsql as $$
-        begin
-          if not exists (
-            select 1 from core
-            where id = new.core_id and top_mm <= new.top_mm and new.bottom_mm <= bottom_mm)
-          then
-            raise check_violation using
-              constraint = 'request_is_inside_core', message = 'the request is outside its core';
-          end if;
-          return null;
-        end $$;
-        create trigger request_is_inside_core after insert on sample_request
-          for each row execute function request_is_inside_core()
-        """,
-    ),
-    // The trigger doesn't look at the requests that were stored before it. This comes before
-    // the rules below, which would keep anyone from mending one.
-    db.step(
-      "no_request_outside_core",
-      """
-        do $$ begin
-          if exists (
-            select 1 from sample_request request join core on core.id = request.core_id
-            where request.top_mm < core.top_mm or request.bottom_mm > core.bottom_mm)
-          then
-            raise 'a stored request is outside its core';
-          end if;
-        end $$
-        """,
-    ),
-    // A request can only be decided. If it could be deleted, it could be put back changed.
-    db_rules.on_update(
-      "request_stays_as_asked",
-      "sample_request",
-      """
-        (new.id, new.researcher_id, new.core_id, new.top_mm, new.bottom_mm, new.fraction,
-          new.purpose, new.requested_at)
-        = (old.id, old.researcher_id, old.core_id, old.top_mm, old.bottom_mm, old.fraction,
-          old.purpose, old.requested_at)
-        """,
-    ),
-    db_rules.on_delete("request_is_never_withdrawn", "sample_request", "old.status <> 'pending'"),
-    db_rules.on_update("core_never_changes", "core", "false"),
-    db_rules.on_delete("core_is_never_lost", "core", "false"),
-    // Only an account's token changes, so a researcher never becomes a curator.
-    db_rules.on_update(
-      "account_stays_the_same",
-      "account",
-      "(new.id, new.name, new.role) = (old.id, old.name, old.role)",
-    ),
-    db_rules.on_delete("account_is_never_lost", "account", "false"),
-    db.step(
-      "add_nobody_decides_their_own",
-      """
-        alter table sample_request
-          add constraint nobody_decides_their_own check (decided_by <> researcher_id) not valid
-        """,
-    ),
-    db.step(
-      "check_nobody_decides_their_own",
-      "alter table sample_request validate constraint nobody_decides_their_own",
-    ),
-    // The trigger reads the desk's own table of cores, even if its writer has another of that name.
-    db.step(
-      "request_is_inside_our_core",
-      """
-        do $$ begin
-          execute format(
-            'alter function request_is_inside_core() set search_path = %I, pg_temp', current_schema());
-        end $$
-        """,
-    ),
-    // Two names are the same core's if they have the same key, which is the name in capitals with
-    // one space in each gap. ICU changes the case, so the database's locale doesn't matter. Lower
-    // case comes first because a few letters have two capitals, and the dot is dropped because
-    // Turkish pairs İ with i. newer_letters has the pairs from Unicode 16 and 17, which ICU may
-    // lack.
-    db.step(
-      "create_name_key",
-      """
-        create function newer_letters(as_capitals boolean) returns text immutable return (
-          select string_agg(
-            chr(i + (case when as_capitals then capital else small end)::int), '' order by small, i)
-          from (values
-            (x'0019b', x'0a7dc', 1), (x'00264', x'0a7cb', 1), (x'01c8a', x'01c89', 1),
-            (x'0a7cd', x'0a7cc', 1), (x'0a7cf', x'0a7ce', 1), (x'0a7d3', x'0a7d2', 1),
-            (x'0a7d5', x'0a7d4', 1), (x'0a7db', x'0a7da', 1),
-            (x'10d70', x'10d50', 22), (x'16ebb', x'16ea0', 25)) as run (small, capital, size),
-            generate_series(0, size - 1) as i);
-        create function in_capitals(name text) returns text immutable return translate(
-          replace(upper(lower(normalize(name, nfd) collate "und-x-icu")), 'I\u{307}', 'I'),
-          newer_letters(false), newer_letters(true));
-        create function name_key(name text) returns text immutable return trim(regexp_replace(
-          in_capitals(name),
-          '[\\t-\\r \\u0085\\u00a0\\u1680\\u2000-\\u200a\\u2028\\u2029\\u202f\\u205f\\u3000]+',
-          ' ', 'g'))
-        """,
-    ),
-    // The keys have a table of their own, since twins that were recorded before this share one.
-    db.step(
-      "core_takes_its_name",
-      """
-        create table taken_name (key text collate "C" constraint core_name_is_new primary key);
-        create function core_takes_its_name() returns trigger language plpgsql as $$
-        begin
-          insert into taken_name values (name_key(new.name));
-          return null;
-        end $$;
-        do $$ begin
-          execute format(
-            'alter function core_takes_its_name() set search_path = %I, pg_temp', current_schema());
-        end $$;
-        create trigger core_takes_its_name after insert on core
-          for each row execute function core_takes_its_name();
-        insert into taken_name select name_key(name) from core on conflict do nothing
-        """,
-    ),
-    db_rules.on_update("taken_name_never_changes", "taken_name", "false"),
-    db_rules.on_delete("taken_name_is_never_freed", "taken_name", "false"),
-    // A series' samples are ordinary requests, and its counts are worked out from those.
-    db.step(
-      "create_series",
-      """
-        create table series (
-          id bigserial primary key,
-          researcher_id bigint not null references account,
-          core_id bigint not null references core,
-          purpose text not null,
-          requested_at timestamptz not null default now(),
-          constraint series_as_asked unique (researcher_id, id, core_id));
-        create index series_by_core on series (core_id, id)
-        """,
-    ),
-    db.step(
-      "add_series_id",
-      """
-        alter table sample_request
-          add column series_id bigint,
-          add constraint sample_is_of_its_series foreign key (researcher_id, series_id, core_id)
-            references series (researcher_id, id, core_id) not valid
-        """,
-    ),
-    db.step(
-      "check_sample_is_of_its_series",
-      "alter table sample_request validate constraint sample_is_of_its_series",
-    ),
-    db.step(
-      "index_request_by_series",
-      """
-        create index concurrently if not exists request_by_series on sample_request (series_id, id)
-        where series_id is not null
-        """,
-    ),
-    db_rules.on_update("series_never_changes", "series", "false"),
-    db_rules.on_delete("series_is_never_lost", "series", "false"),
-    db_rules.on_update(
-      "request_stays_in_its_series",
-      "sample_request",
-      "new.series_id is not distinct from old.series_id",
-    ),
-    // half_stays_archived goes through the cuts around each new one, which takes seconds for a
-    // series. So each statement notes the depths that its new cuts span on a core, and the same
-    // check is made once for that span.
-    db.step(
-      "note_cut_spans",
-      """
-        create table cut_span (
-          core_id bigint not null, top_mm bigint not null, bottom_mm bigint not null);
-        create function note_cut_spans() returns trigger language plpgsql as $$
-        begin
-          insert into cut_span
-          select core_id, min(top_mm), max(bottom_mm) from new_cut group by core_id;
-          return null;
-        end $$;
-        do $$ begin
-          execute format(
-            'alter function note_cut_spans() set search_path = %I, pg_temp', current_schema());
-        end $$;
-        create trigger note_cut_spans after insert on cut referencing new table as new_cut
-          for each statement execute function note_cut_spans()
-        """,
-    ),
-    db_rules.on_insert(
-      "half_stays_archived_in_span",
-      "cut_span",
-      """
-        0.5 >= all (
-          select sum(edge.change) over (order by edge.depth)
-          from cut
-          cross join lateral (values (cut.top_mm, cut.fraction), (cut.bottom_mm, -cut.fraction))
-            as edge (depth, change)
-          where cut.core_id = new.core_id
-            and cut.top_mm < new.bottom_mm and cut.bottom_mm > new.top_mm)
-        """,
-    ),
-    db_rules.drop("half_stays_archived"),
-    // Takes a run of consecutive ids for requests, and returns the first. Leaving the inner block
-    // by an error frees the lock but keeps the ids, so no writer waits for another to commit.
-    db.step(
-      "take_request_ids",
-      """
-        create function take_request_ids(how_many bigint) returns bigint language plpgsql as $$
-        declare
-          first_id bigint;
-        begin
-          begin
-            perform pg_advisory_xact_lock('sample_request_id_seq'::regclass::int, 0);
-            select min(nextval('sample_request_id_seq')) into first_id
-            from generate_series(1, how_many);
-            raise 'the ids are taken';
-          exception when raise_exception then
-          end;
-          return first_id;
-        end $$;
-        do $$ begin
-          execute format(
-            'alter function take_request_ids set search_path = %I, pg_temp', current_schema());
-        end $$;
-        alter table sample_request alter column id set default take_request_ids(1)
-        """,
-    ),
-    // In a name that has been split into letters and accents, İ is an I and a dot. The accents that
-    // Unicode sorts before a dot, such as those below, come between the two.
-    db.step(
-      "create_without_dots_on_i",
-      """
-        create function without_dots_on_i(name text) returns text immutable language plpgsql as $$
-        declare
-          dot constant text := '\u{307}';
-          kept text := '';
-          is_on_i boolean := false;
-          sign text;
-        begin
-          foreach sign in array string_to_array(name, null) loop
-            continue when is_on_i and sign = dot;
-            kept := kept || sign;
-            is_on_i := sign = 'I' or is_on_i and normalize(dot || sign, nfd) = sign || dot;
-          end loop;
-          return kept;
-        end $$
-        """,
-    ),
-    // Each core takes its name's new key. The lock keeps one from being recorded under its old key
-    // meanwhile. Old keys stay taken, but one that has changed is no longer any name's.
-    db.step(
-      "names_lose_dots_on_i",
-      """
-        lock table core in share mode;
-        create or replace function in_capitals(name text) returns text immutable return translate(
-          without_dots_on_i(upper(lower(normalize(name, nfd) collate "und-x-icu"))),
-          newer_letters(false), newer_letters(true));
-        insert into taken_name select name_key(name) from core on conflict do nothing
-        """,
-    ),
-  ]
+  steps = migrations.first_tables
+    + migrations.fixed_records
+    + migrations.core_names
+    + migrations.series
+    + migrations.limit_by_span
+    + migrations.consecutive_ids
+    + migrations.dots_on_i
 }
