@@ -10,6 +10,7 @@ import server/scenarios {
 }
 import server/test_db
 import server/two_worlds
+import ./migrations
 import ./scenes/helpers/calls {
   add_core, add_curator, add_researcher, admin, approve, approve_series, ask, ask_series, decline,
   decline_series, fit_of, only, record_core, record_name, register, sample, sign_in, with_key,
@@ -24,7 +25,8 @@ import ./scenes/helpers/replies {
   is_refused,
 }
 import ./scenes/helpers/rows {
-  block_writes, cut_count, everything_saved, force_approval, force_request, refusing_rule,
+  ann_and_core, block_writes, cut_count, cut_the_approved, everything_saved, force_approval,
+  force_request, refusing_rule,
 }
 
 with main
@@ -241,13 +243,12 @@ test "Turkish has the same name in capitals, with or without the dot on its i" {
 }
 
 test "twins in an older database stay separate cores, and one more spelling is refused" {
-  twins: Sql = """
-    insert into account (name, role) values ('Ann', 'researcher');
-    insert into core (name, top_mm, bottom_mm) values ('KTB-1', 0, 9000), ('ktb-1', 0, 9000);
+  twin: Sql = """
+    insert into core (name, top_mm, bottom_mm) values ('ktb-1', 0, 9000);
     insert into sample_request (researcher_id, core_id, top_mm, bottom_mm, fraction, purpose)
     select 2, id, 1000, 2000, 0.25, '' from core order by id
     """
-  test_db.run(main, database.Migrations.steps[..27], inserts: [twins], () => {
+  with_database([ann_and_core, twin], steps_before(migrations.core_names), () => {
     expect admin().get("/cores").json_at("items")
       == `[{"id":1,"name":"KTB-1","interval":{"top_mm":0,"bottom_mm":9000},`
         + `"pending":1,"approved":0,"declined":0},`
@@ -277,11 +278,11 @@ test "an İ with an accent below is the same letter as an i with that accent" {
 
 test "an older database's names with such an İ are taken, and its twins stay separate cores" {
   names = ["V\u{130}\u{323}NH 1", "\u{12f} 2", "\u{130}\u{328} 2"]
-  rows: Sql = """
+  cores: Sql = """
     insert into core (name, top_mm, bottom_mm)
     values ('V\u{130}\u{323}NH 1', 0, 9000), ('\u{12f} 2', 0, 9000), ('\u{130}\u{328} 2', 0, 9000)
     """
-  test_db.run(main, database.Migrations.steps[..41], inserts: [rows], () => {
+  with_database([cores], steps_before(migrations.dots_on_i), () => {
     listed = admin().get("/cores")
     expect ids_in(listed) == [1, 2, 3]
     for i, name in names { expect listed.text_at("items.{i}.name") == name }
@@ -316,12 +317,11 @@ test "i, ı, I and İ are one letter under any accents, however old the first na
 ) {
   set_time_limit(5m)
   marks = accents.filter_map(accent => accent?.written).join("")
-  steps = database.Migrations.steps
-  test_db.run(main, steps[..if is_old { 41 } else { steps.size }], autostart: false, () => {
+  steps = if is_old { steps_before(migrations.dots_on_i) } else { database.Migrations.steps }
+  with_database([], steps, autostart: false, () => {
     name = "{first.written}{marks}n"
     expect refusing_rule("insert into core values (99, {name}, 0, 10)") is none
-    start([])
-    expect becomes_true(1m, () => anonymous().get("/healthz").end is :status(200))
+    start_server()
 
     for letter in LetterI.all {
       expect is_name_taken(record_name("{letter.written}{marks}n"))
@@ -441,12 +441,10 @@ test "a request that's sent again under its key is made once, but a token is iss
 // Runs a scene in which Ann has 9,999 requests pending, on core 1.
 fn with_backlog(scene: fn()) {
   backlog: Sql = """
-    insert into account (name, role) values ('Ann', 'researcher');
-    insert into core (name, top_mm, bottom_mm) values ('KTB-1', 0, 10);
     insert into sample_request (researcher_id, core_id, top_mm, bottom_mm, fraction, purpose)
     select 2, 1, 0, 10, 0.1, '' from generate_series(1, 9999)
     """
-  test_db.run(main, database.Migrations.steps, inserts: [backlog], scene)
+  with_database([ann_and_core, backlog], scene)
 }
 
 test "a researcher can have 10,000 requests pending, and no more" {
@@ -1204,9 +1202,9 @@ test "whatever fails, a series is approved or declined whole or not at all" {
 fn with_gates(scene: fn()) {
   // While an index fits on one page, writes that overlap conflict and are run again, which hides
   // their races. These requests are taken back, but they leave each researcher pages of their own.
-  rows: Sql = """
-    insert into account (name, role) select unnest(array['Ann', 'Bo', 'Flo', 'Gus']), 'researcher';
-    insert into core (name, top_mm, bottom_mm) values ('KTB-1', 0, 9000), ('KTB-2', 0, 9000);
+  others: Sql = """
+    insert into account (name, role) select unnest(array['Bo', 'Flo', 'Gus']), 'researcher';
+    insert into core (name, top_mm, bottom_mm) values ('KTB-2', 0, 9000);
     do $$ begin
       insert into sample_request
       select i, 2 + i % 4, 1, 0, 10, 0.1, '' from generate_series(1, 6000) i;
@@ -1223,7 +1221,7 @@ fn with_gates(scene: fn()) {
     create trigger pass_gate before insert on sample_request
       for each row execute function pass_gate()
     """
-  test_db.run(main, database.Migrations.steps, inserts: [rows, gates], scene)
+  with_database([ann_and_core, others, gates], scene)
 }
 
 // Keeps any request that starts at this depth from being added.
@@ -1470,21 +1468,16 @@ test "cores that are read while curators decide have each request once, and fit 
 }
 
 test "an older database's requests count, and one that's sent again under its key counts once" {
-  rows: Sql = """
-    insert into account (name, role) values ('Ann', 'researcher');
-    insert into core (name, top_mm, bottom_mm) values ('KTB-1', 0, 9000);
+  asked: Sql = """
     insert into series (researcher_id, core_id, purpose) values (2, 1, '');
     insert into sample_request (
       researcher_id, core_id, top_mm, bottom_mm, fraction, purpose, series_id)
     select 2, 1, i, i + 1, 0.25, '', case when i > 3 then 1 end from generate_series(1, 6) i;
     update sample_request set status = 'declined', decided_by = 1, decided_at = now()
-    where series_id = 1;
-    with approved as (
-      update sample_request set status = 'approved', decided_by = 1, decided_at = now()
-      where id = 1 returning *)
-    insert into cut select id, researcher_id, core_id, top_mm, bottom_mm, fraction from approved
+    where series_id = 1
     """
-  test_db.run(main, database.Migrations.steps[..41], inserts: [rows], () => {
+  inserts = [ann_and_core, asked, force_approval([1]).as_sql()]
+  with_database(inserts, steps_before(migrations.consecutive_ids), () => {
     (ann, cy) = (with_key(sign_in("Ann", 2)), add_curator("Cy"))
     expect core_counts(cy) == (2, 1, 3)
 
@@ -1921,7 +1914,7 @@ test "the database keeps a pending request as it was asked for" {
         with approved as (
           update sample_request
           set fraction = 0.5, status = 'approved', decided_by = 1, decided_at = now() returning *)
-        insert into cut select id, researcher_id, core_id, top_mm, bottom_mm, fraction from approved
+        {cut_the_approved}
         """,
     ]
     for change in changes { expect refusing_rule(change) == "request_stays_as_asked" }
@@ -2042,36 +2035,27 @@ test "a request that's put in a curator's name can't be decided by them" {
   })
 }
 
-// Runs a scene on a database from before those rules, which has Ann, a core from 100 to 200 mm and
-// what `request` adds. The server hasn't started yet.
-fn with_old_database(request: Sql, scene: fn()) {
-  rows: Sql = """
-    insert into account (name, role) values ('Ann', 'researcher');
-    insert into core (name, top_mm, bottom_mm) values ('KTB-1', 100, 200)
-    """
-  steps = database.Migrations.steps[..16]
-  test_db.run(main, steps, autostart: false, inserts: [rows, request], scene)
+// Runs a scene on the oldest kind of database, where Ann has asked for the depths from 0 to
+// `bottom_mm`. The server hasn't started yet.
+fn with_first_tables(bottom_mm: Int, scene: fn()) {
+  inserts = [ann_and_core, force_request(2, 0, bottom_mm).as_sql()]
+  with_database(inserts, migrations.first_tables, autostart: false, scene)
 }
 
 test "an older database is upgraded, and its requests can be approved" {
-  with_old_database("insert into sample_request values (1, 2, 1, 100, 200, 0.1, '')", () => {
-    start([])
-    expect becomes_true(1m, () => anonymous().get("/healthz").end is :status(200))
+  with_first_tables(9000, () => {
+    start_server()
     expect approve(admin(), 1).status() == 200
   })
 }
 
 test "a database from before series still opens, and its cuts count against a series" {
-  rows: Sql = """
-    insert into account (name, role) values ('Ann', 'researcher');
-    insert into core (name, top_mm, bottom_mm) values ('KTB-1', 0, 9000);
+  asked: Sql = """
     insert into sample_request (researcher_id, core_id, top_mm, bottom_mm, fraction, purpose)
-    values (2, 1, 1010, 1500, 0.5, '');
-    with approved as (
-      update sample_request set status = 'approved', decided_by = 1, decided_at = now() returning *)
-    insert into cut select id, researcher_id, core_id, top_mm, bottom_mm, fraction from approved
+    values (2, 1, 1010, 1500, 0.5, '')
     """
-  test_db.run(main, database.Migrations.steps[..31], inserts: [rows], () => {
+  inserts = [ann_and_core, asked, force_approval([1]).as_sql()]
+  with_database(inserts, steps_before(migrations.series), () => {
     ann = sign_in("Ann", 2)
     expect not ann.get("/requests/1").contains("series_id")
     expect ask_series(ann, 1, pollen).status() == 201
@@ -2081,7 +2065,7 @@ test "a database from before series still opens, and its cuts count against a se
 }
 
 test "the server doesn't start on an older database with a request outside its core" {
-  with_old_database("insert into sample_request values (1, 2, 1, 100, 201, 0.1, '')", () => {
+  with_first_tables(9001, () => {
     since = checkpoint()
     start([])
     expect becomes_true(1m, () => since.exit_codes() == [2])

@@ -29,6 +29,12 @@ pub fn refusing_rule(statement: sql.Statement) -> Text? {
   none
 }
 
+// Adds the researcher Ann as account 2, and core 1, from 0 to 9000 mm.
+pub const ann_and_core: Sql = """
+  insert into account (name, role) values ('Ann', 'researcher');
+  insert into core (name, top_mm, bottom_mm) values ('KTB-1', 0, 9000)
+  """
+
 // Adds a request on core 1 with no check at all.
 pub fn force_request(researcher_id: Int, top_mm: Int, bottom_mm: Int) -> sql.Statement {
   """
@@ -37,13 +43,17 @@ pub fn force_request(researcher_id: Int, top_mm: Int, bottom_mm: Int) -> sql.Sta
     """
 }
 
+// Ends a statement whose `approved` has some requests.
+pub const cut_the_approved: Sql =
+  "insert into cut select id, researcher_id, core_id, top_mm, bottom_mm, fraction from approved"
+
 // Approves some requests in one statement, with no check at all.
 pub fn force_approval(ids: [Int]) -> sql.Statement {
   """
     with approved as (
       update sample_request set status = 'approved', decided_by = 1, decided_at = now()
       where id = any({ids}) returning *)
-    insert into cut select id, researcher_id, core_id, top_mm, bottom_mm, fraction from approved
+    {cut_the_approved}
     """
 }
 
