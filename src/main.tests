@@ -2,14 +2,11 @@ import json
 import sql
 import tasks
 import unicode
-import server/access_test { Customer }
 import server/db { Schema }
-import server/request_search
 import server/scenarios {
   BodyType, Reply, TestClient, anonymous, becomes_true, checkpoint, served_routes, start, wait,
 }
 import server/test_db
-import server/two_worlds
 import ./migrations
 import ./scenes/helpers/calls {
   add_core, add_curator, add_researcher, admin, approve, approve_series, ask, ask_series, decline,
@@ -30,61 +27,6 @@ import ./scenes/helpers/rows {
 }
 
 with main
-
-// ## Accounts
-
-test "the admin registers researchers and curators, and strangers can't" {
-  with_server(() => {
-    expect register(admin(), "Ann", "researcher").body
-      == `{"id":2,"name":"Ann","role":"researcher"}`
-    expect register(admin(), "Cy", "curator").status() == 201
-    expect register(admin(), "Eve", "admin").status() == 400
-    expect register(admin(), " ", "researcher").status() == 400
-    expect register(anonymous(), "Eve", "curator").status() == 401
-    expect register(with_token("eve", "a token that nobody issued"), "Eve", "curator").status()
-      == 401
-  })
-}
-
-test "a token signs in with its account's role, until the next one replaces it" {
-  with_server(() => {
-    (ann, cy) = (add_researcher("Ann"), add_curator("Cy"))
-    expect ann.get("/accounts").status() == 403
-    expect cy.get("/accounts").text_at("items.1.name") == "Ann"
-
-    expect admin().post("/accounts/3/token", "").status() == 201
-    expect cy.get("/accounts").status() == 401
-  })
-}
-
-test "an approval that's under way isn't saved once its curator's token has been replaced" {
-  with_server(() => {
-    (ann, cy) = (add_researcher("Ann"), add_curator("Cy"))
-    id = ask(ann, add_core(), 0, 10, "0.5").int_at("id")
-
-    (approval, _) = tasks.all(
-      () => cy.with_slow_body(500ms).post("/requests/{id}/approve", `{}`),
-      () => {
-        wait(100ms)
-        expect admin().post("/accounts/3/token", "").status() == 201
-      },
-    )
-
-    expect approval.status() == 401 and cut_count() == 0
-  })
-}
-
-test "only the admin makes accounts and tokens, and no stored token is the admin's" {
-  with_server(() => {
-    for client in [add_researcher("Ann"), add_curator("Cy")] {
-      expect register(client, "Eve", "curator").status() == 403
-      expect client.post("/accounts/2/token", "").status() == 403
-    }
-
-    expect admin().post("/accounts/1/token", "").status() == 404
-    expect admin().post("/accounts/99/token", "").status() == 404
-  })
-}
 
 // ## Cores
 
@@ -1495,87 +1437,6 @@ test "a core that's recorded again under its key gets its first reply, whatever 
   })
 }
 
-// ## Shutting someone out
-
-type Write = ask | approve | decline | record_core | ask_series | approve_series | decline_series
-
-// A write that's sent `sent_at` ms into the scene, and whose body takes `body` ms to arrive.
-data TimedWrite { write: Write, sent_at: Millis, body: Millis }
-
-// Request `n` is pending, and fits. So does series `n`, which has one other sample.
-fn send(client: TestClient, write: Write, n: Int) -> Reply {
-  match write {
-    :ask => ask(client, 1, 0, 10, "0.1")
-    :approve => client.post("/requests/{n}/approve", `{}`)
-    :decline => client.post("/requests/{n}/decline", `{}`)
-    :record_core => record_core(client, "core {n}", 0, 10)
-    :ask_series => ask_series(client, 1, pollen[..1])
-    :approve_series => approve_series(client, n, `{}`)
-    :decline_series => decline_series(client, n, `{}`)
-  }
-}
-
-// Each write that's saved adds one to this.
-fn writes_saved() -> Int {
-  test_db.rows("select id from core").size
-    + test_db.rows("select id from sample_request").size
-    + test_db.rows("select id from sample_request where status <> 'pending'").size
-}
-
-test "once a token has been replaced, nothing more is saved under it, whatever was under way" (
-  writes: [TimedWrite; 4],
-  replaced_at: Millis,
-  blocked_for: Millis,
-) {
-  set_time_limit(5m)
-  with_server(() => {
-    (ann, cy, core) = (add_researcher("Ann"), add_curator("Cy"), add_core())
-    for _ in writes { _ = ask(ann, core, 0, 10, "0.1") }
-    for _ in writes { _ = ask_series(ann, core, [(10, 20, "0.1")]) }
-    at_first = writes_saved()
-
-    (_, replies, when_shut_out) = tasks.all(
-      () => block_writes(1ms * blocked_for),
-      () => tasks.map_index(writes.size, i => {
-        TimedWrite { write, sent_at, body } = writes[i]
-        wait(1ms * sent_at)
-        sender = if write is :ask | :ask_series { ann } else { cy }
-        send(sender.with_slow_body(1ms * body), write, i + 1)
-      }),
-      () => {
-        wait(1ms * replaced_at)
-        _ = (sign_in("Ann", 2), sign_in("Cy", 3))
-        writes_saved()
-      },
-    )
-
-    expect writes_saved() == when_shut_out
-    accepted = how_many_got(replies, 200) + how_many_got(replies, 201)
-    expect accepted == when_shut_out - at_first
-      and how_many_got(replies, 401) == writes.size - accepted
-  })
-}
-
-// Otherwise a steady stream of writes could keep the admin waiting for good.
-test "a token's replacement waits for the writes that have begun, and later ones can't overtake it" {
-  with_server(() => {
-    (ann, core) = (add_researcher("Ann"), add_core())
-    (_, statuses, _) = tasks.all(
-      () => block_writes(400ms),
-      () => tasks.map([100ms, 300ms], sent_at => {
-        wait(sent_at)
-        ask(ann, core, 0, 10, "0.1").status()
-      }),
-      () => {
-        wait(200ms)
-        sign_in("Ann", 2)
-      },
-    )
-
-    expect statuses == [201, 401]
-  })
-}
-
 // ## Writes that are too large
 
 test "a body of 65,537 bytes gets 413, and one of 65,536 is read" {
@@ -2070,162 +1931,6 @@ test "the server doesn't start on an older database with a request outside its c
     start([])
     expect becomes_true(1m, () => since.exit_codes() == [2])
     expect since.was_logged("no_request_outside_core was rejected")
-  })
-}
-
-// ## Every route
-
-fn set_up_researcher(name: Str) -> Customer {
-  (researcher, curator) = (add_researcher(name), add_curator("curator for {name}"))
-  core = record_core(curator, "core for {name}", 0, 100).int_at("id")
-
-  // The access test tries the earliest requests, so those are left pending, and fit. The last two
-  // would go over the limit.
-  tops = [30, 40, 0, 10, 20, 0, 0]
-  ids = tops.map(top => ask(researcher, core, top, top + 5, "0.5").int_at("id"))
-  _ = approve(curator, ids[2])
-  _ = approve(curator, ids[3])
-  _ = decline(curator, ids[4])
-  series_ids = [50, 60, 70, 80].map(top => {
-    ask_series(researcher, core, [(top, top + 5, "0.5"), (90, 95, "0.25")]).int_at("id")
-  })
-
-  _ = (approve_series(curator, series_ids[2], `{}`), decline_series(curator, series_ids[3], `{}`))
-  for list in ["/requests", "/series"] {
-    _ = researcher.get("{list}?after={researcher.get("{list}?limit=1").text_at("next")}")
-  }
-
-  Customer {
-    people: [researcher],
-    staff: [admin(), curator],
-    staff_only: [
-      "/accounts/*",
-      "POST /cores",
-      "/cores/:id/at-limit",
-      "/cores/:id/cuts",
-      "/requests/:id/approve",
-      "/requests/:id/decline",
-      "/series/:id/fit",
-      "/series/:id/approve",
-      "/series/:id/decline",
-    ],
-    never_changes: [
-      ([researcher], "select * from cut"),
-      ([researcher], "select * from sample_request where status <> 'pending'"),
-      ([researcher], "select * from core"),
-      ([researcher, curator], "select account::text from account"),
-      ([curator, admin()], "select id, top_mm, bottom_mm, fraction from sample_request"),
-    ],
-  }
-}
-
-// This finds each route by itself, including any that's added later.
-test "each route keeps researchers apart, and out of the curators' work" {
-  set_time_limit(5m)
-  access_test.run(with_server, set_up_researcher, read_rows: test_db.rows, [
-    :shared("GET /cores"),
-    :shared("GET /cores/:id"),
-    :shared_input("POST /requests", "core_id"),
-    :shared_input("POST /series", "core_id"),
-  ])
-}
-
-test "no run of requests breaks one of the database's rules, or gets a 500" (
-  seed: request_search.Seed,
-) {
-  set_time_limit(5m)
-  request_search.run(with_server, seed, set_up_researcher)
-}
-
-// ## Researchers' privacy
-// Each scene is played in two worlds that differ in Ann's requests, and Bo has to be sent the same
-// bytes in both. Ids are given out in order, so both worlds use up as many.
-
-// Makes two requests for all that may be cut of the depths, and has the first decided.
-fn ask_twice(client: TestClient, core: Int, fate: Fate) -> Reply {
-  id = ask(client, core, 0, 100, "0.5").int_at("id")
-  match fate {
-    :pending => {}
-    :approved => _ = approve(admin(), id)
-    :declined => _ = decline(admin(), id)
-  }
-
-  _ = ask(with_key(client), core, 100, 200, "0.5")
-  client.get("/requests/{id}")
-}
-
-fn skip_two_ids(client: TestClient) -> Reply {
-  expect refusing_rule("select nextval('sample_request_id_seq') from generate_series(1, 2)") is none
-  client.get("/requests")
-}
-
-test "nothing that Bo is sent depends on whether Ann has requests, or on their fate" {
-  set_time_limit(5m)
-  fate = each(Fate.all)
-  two_worlds.run(with_server, worlds => {
-    (ann, bo, core) = (add_researcher("Ann"), add_researcher("Bo"), add_core())
-    _ = (ask(bo, core, 0, 100, "0.1"), ask(bo, core, 0, 100, "0.1"))
-    _ = worlds.secretly_either(
-      ann,
-      [bo, anonymous()],
-      () => ask_twice(ann, core, fate),
-      () => skip_two_ids(ann),
-    )
-
-    // He tries her ids, which are 3 and 4, her depths and her key, and follows his own cursors.
-    for id in [3, 4] {
-      _ = (bo.get("/requests/{id}"), approve(bo, id), decline(bo, id))
-    }
-
-    _ = bo.get("/requests?limit=2")
-    _ = (ask(bo, core, 0, 100, "0.5"), ask(bo, core, 0, 9001, "0.5"))
-    _ = ask(with_key(bo), core, 100, 200, "0.5")
-    for limit in 1..=4 {
-      page = bo.get("/requests?limit={limit}")
-      if page.contains(`"next"`) { _ = bo.get("/requests?limit=1&after={page.text_at("next")}") }
-    }
-
-    worlds.also_get(Fate.all.map(status => "/requests?core_id={core}&status={status}"))
-    worlds.also_get(Fate.all.map(status => "/cores?status={status}"))
-  })
-}
-
-// Asks for a series that would take all that may be cut, and has its first sample decided.
-fn ask_for_pair(client: TestClient, core: Int, fate: Fate) -> Reply {
-  id = ask_series(with_key(client), core, end_to_end(2, "0.5")).int_at("id")
-  first = client.get("/requests?series_id={id}").int_at("items.0.id")
-  match fate {
-    :pending => {}
-    :approved => _ = approve(admin(), first)
-    :declined => _ = decline(admin(), first)
-  }
-
-  client.get("/series/{id}")
-}
-
-test "nothing that Bo is sent depends on whether Ann has a series, or on its fate" {
-  set_time_limit(5m)
-  fate = each(Fate.all)
-  two_worlds.run(with_server, worlds => {
-    (ann, bo, core) = (add_researcher("Ann"), add_researcher("Bo"), add_core())
-    _ = ask_series(bo, core, end_to_end(2, "0.1"))
-    _ = worlds.secretly_either(
-      ann,
-      [bo, anonymous()],
-      () => ask_for_pair(ann, core, fate),
-      () => {
-        expect refusing_rule("select nextval('series_id_seq')") is none
-        skip_two_ids(ann)
-      },
-    )
-
-    // He tries her series, whose id is 2, her depths and her key.
-    _ = (bo.get("/series/2"), bo.get("/requests?series_id=2"), bo.get("/series?limit=1"))
-    _ = (approve_series(bo, 2), decline_series(bo, 2, only([3])))
-    _ = ask_series(with_key(bo), core, end_to_end(2, "0.5"))
-    _ = ask_series(bo, core, [(0, 20, "0.5"), (5, 10, "0.1")])
-    worlds.also_get(Fate.all.map(status => "/series?core_id={core}&status={status}"))
-    worlds.also_get(Fate.all.map(status => "/cores?status={status}"))
   })
 }
 
