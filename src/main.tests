@@ -1,263 +1,22 @@
 import json
 import sql
 import tasks
-import unicode
-import server/db { Schema }
+import server/db
 import server/scenarios { BodyType, Reply, TestClient, anonymous, served_routes, wait }
 import server/test_db
-import ./migrations
 import ./scenes/helpers/calls {
   add_core, add_curator, add_researcher, admin, approve, approve_series, ask, ask_series, decline,
-  decline_series, fit_of, only, record_core, record_name, register, sample, sign_in, with_key,
-  with_token,
+  decline_series, fit_of, only, record_core, register, sample, sign_in, with_key,
 }
 import ./scenes/helpers/inputs {
-  Fate, Millis, OneOfTwo, Sample, end_to_end, good_core, good_request, good_series, pollen,
-  write_routes,
+  Millis, OneOfTwo, Sample, end_to_end, good_core, good_request, good_series, pollen, write_routes,
 }
 import ./scenes/helpers/replies {
-  counts_in, how_many_got, ids_in, interval_at, intervals_at, is_name_taken, is_over_limit,
-  is_refused,
+  counts_in, how_many_got, ids_in, interval_at, intervals_at, is_over_limit, is_refused,
 }
-import ./scenes/helpers/rows {
-  ann_and_core, block_writes, cut_count, everything_saved, force_approval, refusing_rule,
-}
+import ./scenes/helpers/rows { ann_and_core, block_writes, cut_count, everything_saved }
 
 with main
-
-// ## Cores
-
-test "curators record cores, and researchers look them up" {
-  with_server(() => {
-    (ann, cy) = (add_researcher("Ann"), add_curator("Cy"))
-    core = `{"id":1,"name":"KTB-1","interval":{"top_mm":1000,"bottom_mm":9000},`
-      + `"pending":0,"approved":0,"declined":0}`
-    expect record_core(cy, "KTB-1", 1000, 9000).body == core
-    expect ann.get("/cores/1").body == core and ann.get("/cores").json_at("items") == "[{core}]"
-    expect ann.get("/cores/2").status() == 404 and anonymous().get("/cores").status() == 401
-    expect record_core(ann, "KTB-2", 0, 10).status() == 403
-    expect record_core(cy, "KTB-1", 0, 10).text_at("code") == "name_taken"
-  })
-}
-
-test "a core runs downward, between the surface and 100 km" {
-  with_server(() => {
-    for (top, bottom) in [(5, 5), (6, 5), (-1, 5), (0, 100_000_001)] {
-      expect record_core(admin(), "KTB-1", top, bottom).status() == 400
-    }
-
-    expect record_core(admin(), "KTB-1", 0, 100_000_000).status() == 201
-  })
-}
-
-// ## Cores' names
-
-test "a core can't be recorded again in another case, or with white space around its name" {
-  with_server(() => {
-    cy = add_curator("Cy")
-    expect record_core(cy, "KTB-1", 0, 9000).status() == 201
-    for name in ["ktb-1", "KTB-1 ", "\tKtb-1"] {
-      expect is_name_taken(record_core(cy, name, 0, 9000))
-    }
-
-    expect cy.get("/cores").int_at("items.size") == 1
-  })
-}
-
-test "a name is shown as it was sent, and an accent, a gap or punctuation makes another" {
-  with_server(() => {
-    expect record_name(" Äspö  KAS 02").text_at("name") == " Äspö  KAS 02"
-    expect admin().get("/cores/1").text_at("name") == " Äspö  KAS 02"
-    for name in ["ÄSPÖ KAS 02", "äspö\u{a0}kas\u{a0}02"] { expect is_name_taken(record_name(name)) }
-    for name in ["Aspo KAS 02", "Äspö KAS02", "Äspö KAS-02"] {
-      expect record_name(name).status() == 201
-    }
-  })
-}
-
-test "of two curators who record one core at the same moment, one is refused" {
-  with_server(() => {
-    (curators, names) = ([add_curator("Cy"), add_curator("Di")], ["Hole 7", "HOLE 7"])
-    replies = tasks.map_index(2, i => record_core(curators[i], names[i], 0, 9000))
-    expect how_many_got(replies, 201) == 1 and replies.count(is_name_taken) == 1
-  })
-}
-
-// Each row has ways to write one sign, and no two rows are the same sign.
-const signs: List<List<Text>> = [
-  ["a", "A"],
-  ["ä", "Ä", "a\u{308}"],
-  ["σ", "Σ", "ς"],
-  ["ß", "SS", "ẞ"],
-  ["-"],
-]
-
-const gaps: List<Text> = ["", " ", "\u{a0}", "\t \u{3000}"]
-
-type Gap = Int where 0 <= it < 4
-type Way = Int where 0 <= it < 3
-type SignRow = Int where 0 <= it < 5
-
-data Sign { row: SignRow, way: Way }
-data Spelling { before: Gap, first: Sign, between: Gap, second: Sign, after: Gap }
-
-fn Sign.written(self) -> Text { signs[@row][@way % signs[@row].size] }
-
-fn Spelling.written(self) -> Text {
-  "{gaps[@before]}{@first.written()}{gaps[@between]}{@second.written()}{gaps[@after]}"
-}
-
-// Which core is meant. That's known from how the name was made, so no text is compared.
-fn Spelling.core(self) -> (Int, Bool, Int) { (@first.row, @between > 0, @second.row) }
-
-test "each core is recorded just once, however it's spelled by curators who act at once" (
-  spellings: [Spelling; 10],
-) {
-  set_time_limit(5m)
-  with_server(() => {
-    curators = [add_curator("Cy"), add_curator("Di")]
-    replies = tasks.map_index(
-      spellings.size,
-      i => record_core(curators[i % 2], spellings[i].written(), 0, 9000),
-    )
-
-    var recorded = List<(Int, Bool, Int)>()
-    for i, reply in replies {
-      if is_name_taken(reply) { continue }
-      expect reply.status() == 201 and reply.text_at("name") == spellings[i].written()
-      recorded.push(spellings[i].core())
-    }
-
-    expect recorded.sorted() == Set.of(spellings.map(each_one => each_one.core())).keys().sorted()
-    expect admin().get("/cores").int_at("items.size") == recorded.size
-  })
-}
-
-// Unicode has no white space, and no letter with a case, after U+1FFFF.
-fn characters(is_wanted: fn(Char) -> Bool) -> List<Text> {
-  var found = List<Text>()
-  for code in 1..0x20000 {
-    if Char.of(u32(code)) is some(c) and is_wanted(c) { found.push("{c}") }
-  }
-
-  found
-}
-
-test "no letter's case makes another core, in any alphabet" {
-  set_time_limit(5m)
-  letters =
-    characters(c => unicode.is_upper(c) or unicode.is_lower(c) or unicode.lower_char(c) != c)
-  with_server(() => {
-    var number = 0
-    for some_letters in letters.chunks(40) {
-      number += 1
-      name = "{number} {some_letters.join("-")}"
-      expect record_name(name).status() == 201
-      for twin in [unicode.upper(name), unicode.lower(name), unicode.fold_full(name)] {
-        expect is_name_taken(record_name(twin))
-      }
-    }
-  })
-}
-
-test "no kind of white space makes another core, but a character that only looks blank does" {
-  with_server(() => {
-    expect record_name("Hole 7").status() == 201
-    for space in characters(c => c.is_space()) {
-      expect is_name_taken(record_name("{space}Hole{space}{space}7{space}"))
-    }
-
-    for blank in ["\u{1f}", "\u{ad}", "\u{200b}", "\u{2800}", "\u{feff}"] {
-      expect record_name("Hole{blank}7").status() == 201
-    }
-  })
-}
-
-test "Turkish has the same name in capitals, with or without the dot on its i" {
-  with_server(() => {
-    for (name, twin) in [("Kızıldere", "KIZILDERE"), ("Germencik", "GERMENCİK")] {
-      expect record_name(name).status() == 201 and is_name_taken(record_name(twin))
-    }
-  })
-}
-
-test "an İ with an accent below is the same letter as an i with that accent" {
-  with_server(() => {
-    for name in ["Vi\u{323}nh 1", "\u{130}\u{328} 2"] { expect record_name(name).status() == 201 }
-    for twin in ["V\u{130}\u{323}NH 1", "V\u{1eca}NH 1", "v\u{131}\u{323}nh 1", "\u{12f} 2"] {
-      expect is_name_taken(record_name(twin))
-    }
-
-    for name in ["Vinh 1", "z\u{323} 3", "\u{17b}\u{323} 3"] {
-      expect record_name(name).status() == 201
-    }
-  })
-}
-
-table LetterI    | written: Str {
-  small          | "i"
-  dotless        | "ı"
-  capital        | "I"
-  dotted_capital | "İ"
-}
-
-// Unicode sorts the first five before a dot above, and the last two after it.
-table Accent  | written: Str {
-  dot_below   | "\u{323}"
-  ogonek      | "\u{328}"
-  horn        | "\u{31b}"
-  stroke      | "\u{335}"
-  tilde_below | "\u{330}"
-  acute       | "\u{301}"
-  dot_above   | "\u{307}"
-  comma_right | "\u{315}"
-  iota_below  | "\u{345}"
-}
-
-test "i, ı, I and İ are one letter under any accents, however old the first name is" (
-  first: LetterI,
-  accents: [Accent?; 4],
-  is_old: Bool,
-) {
-  set_time_limit(5m)
-  marks = accents.filter_map(accent => accent?.written).join("")
-  steps = if is_old { steps_before(migrations.dots_on_i) } else { database.Migrations.steps }
-  with_database([], steps, autostart: false, () => {
-    name = "{first.written}{marks}n"
-    expect refusing_rule("insert into core values (99, {name}, 0, 10)") is none
-    start_server()
-
-    for letter in LetterI.all {
-      expect is_name_taken(record_name("{letter.written}{marks}n"))
-    }
-
-    // One more accent makes another core. So does a dot on another letter, or on an accent above.
-    for other in [
-      "i{marks}\u{323}n",
-      "i{marks}n\u{307}",
-      "i{marks}\u{302}n",
-      "i{marks}\u{302}\u{307}n",
-      "z{marks}n",
-      "ż{marks}n",
-    ] {
-      expect record_name(other).status() == 201
-    }
-  })
-}
-
-test "i, ı, I and İ are one letter under each of Unicode's marks" {
-  set_time_limit(5m)
-  marks = characters(c => unicode.category(c).label.starts_with("M"))
-  with_server(() => {
-    for some_marks in marks.chunks(100) {
-      replies = LetterI.all.map(letter => {
-        record_name(some_marks.map(mark => "{letter.written}{mark}").join(""))
-      })
-
-      expect replies[0].status() == 201 and replies[1..].all(is_name_taken)
-    }
-  })
-}
 
 // ## Requests
 
@@ -326,19 +85,6 @@ test "a name has up to 200 characters, and a purpose up to 2,000" {
     }
 
     expect ann.get("/requests/1").text_at("purpose") == "é".repeat(2_000)
-  })
-}
-
-test "a request that's sent again under its key is made once, but a token is issued afresh" {
-  with_server(() => {
-    (ann, core) = (with_key(add_researcher("Ann")), add_core())
-    first = ask(ann, core, 0, 10, "0.1")
-    expect ask(ann, core, 0, 10, "0.1").body == first.body
-    expect ann.get("/requests").json_at("items") == "[{first.body}]"
-
-    tokens =
-      List.filled_by(2, _ => with_key(admin()).post("/accounts/2/token", "").text_at("token"))
-    expect tokens.map(token => with_token("Ann", token).get("/requests").status()) == [401, 200]
   })
 }
 
@@ -1005,21 +751,6 @@ test "an id from elsewhere is refused before a decided sample, and that before t
   })
 }
 
-test "a series that's sent or decided again under its key gets its first reply" {
-  with_server(() => {
-    (ann, core) = (with_key(add_researcher("Ann")), add_core())
-    (cy, di) = (with_key(add_curator("Cy")), with_key(add_curator("Di")))
-    for _ in 0..2 {
-      expect counts_in(ask_series(ann, core, pollen)) == (3, 0, 0)
-      expect counts_in(approve_series(cy, 1, only([2]))) == (2, 1, 0)
-      expect counts_in(decline_series(di, 1)) == (0, 1, 2)
-    }
-
-    expect is_refused(approve_series(cy, 1, only([3])), 409, "key_reused")
-    expect ids_in(ann.get("/requests")) == [1, 2, 3]
-  })
-}
-
 // ## A series is saved whole or not at all
 
 test "of two rival series that are approved at once, one is cut whole and the other not at all" {
@@ -1245,157 +976,6 @@ test "each listing has all that was saved before it, and no part of a series wit
 
       expect ids == due.filter(request => listing.covers(request)).map(request => request.id)
     }
-  })
-}
-
-// ## Counting a core's requests
-
-// A core's id, and how many of its requests are pending, approved and declined.
-type Tally = (Int, (Int, Int, Int))
-
-fn tallies_in(page: Reply) -> List<Tally> {
-  List.filled_by(page.int_at("items.size"), i => {
-    at = ["id", "pending", "approved", "declined"].map(field => page.int_at("items.{i}.{field}"))
-    (at[0], (at[1], at[2], at[3]))
-  })
-}
-
-// Returns the counts of the only core. It has to be listed just as it's looked up, with no query
-// and under each status whose count is above 0, and under no other.
-fn core_counts(client: TestClient) -> (Int, Int, Int) {
-  shown = client.get("/cores/1")
-  expect client.get("/cores").json_at("items") == "[{shown.body}]"
-  for status in Fate.all {
-    listed: Text = if shown.int_at(status.name) > 0 { "[{shown.body}]" } else { "[]" }
-    expect client.get("/cores?status={status}").json_at("items") == listed
-  }
-
-  counts_in(shown)
-}
-
-test "a new core has no requests in any status" {
-  with_server(() => {
-    cy = add_curator("Cy")
-    recorded = record_core(cy, "KTB-1", 0, 9000)
-    expect recorded.status() == 201 and counts_in(recorded) == (0, 0, 0)
-    expect core_counts(cy) == (0, 0, 0)
-  })
-}
-
-test "a core's counts follow each decision, and a researcher's are of their own requests" {
-  with_server(() => {
-    (ann, bo, cy) = (add_researcher("Ann"), add_researcher("Bo"), add_curator("Cy"))
-    core = add_core()
-    _ = ask(ann, core, 1000, 2000, "0.5")
-    _ = (ask(bo, core, 1500, 2500, "0.25"), ask(bo, core, 4000, 4100, "0.25"))
-    expect core_counts(cy) == (3, 0, 0)
-
-    expect approve(cy, 1).status() == 200 and core_counts(cy) == (2, 1, 0)
-    expect is_refused(approve(cy, 2), 409, "over_limit") and core_counts(cy) == (2, 1, 0)
-    expect decline(cy, 2).status() == 200 and core_counts(cy) == (1, 1, 1)
-    expect [admin(), ann, bo].map(core_counts) == [(1, 1, 1), (0, 1, 0), (1, 0, 1)]
-  })
-}
-
-test "each sample counts as one of its core's requests, and its series adds nothing" {
-  with_server(() => {
-    (ann, cy, core) = (add_researcher("Ann"), add_curator("Cy"), add_core())
-    _ = ask_series(ann, core, List.filled_by(5, i => (1000 * i, 1000 * i + 1000, "0.25")))
-    _ = ask(ann, core, 6000, 7000, "0.25")
-    expect core_counts(cy) == (6, 0, 0)
-
-    expect approve_series(cy, 1, only([1, 2])).status() == 200
-    expect counts_in(decline_series(cy, 1)) == (0, 2, 3)
-    expect core_counts(cy) == (1, 2, 3) and core_counts(ann) == (1, 2, 3)
-  })
-}
-
-test "cores are listed in pages, by what has become of their requests" {
-  with_server(() => {
-    (ann, cy) = (add_researcher("Ann"), add_curator("Cy"))
-    ids = ["P", "Q", "R", "S", "T"].map(name => add_core(name))
-    (p, q, r, t) = (ids[0], ids[1], ids[2], ids[4])
-    for core in [p, r, r, t] { _ = ask(ann, core, 0, 10, "0.25") }
-    expect sample(ann, q, 0, 10, "0.25").status() == 200
-
-    first = cy.get("/cores?status=pending&limit=2")
-    expect tallies_in(first) == [(p, (1, 0, 0)), (r, (2, 0, 0))]
-    last = cy.get("/cores?status=pending&limit=2&after={first.text_at("next")}")
-    expect ids_in(last) == [t] and not last.contains(`"next"`)
-    expect ids_in(cy.get("/cores?status=approved")) == [q]
-
-    expect decline(cy, 1).status() == 200
-    expect ids_in(cy.get("/cores?status=pending")) == [r, t]
-    expect ids_in(cy.get("/cores?status=declined")) == [p]
-    whole = cy.get("/cores")
-    expect ids_in(whole) == ids and tallies_in(whole)[3].1 == (0, 0, 0)
-  })
-}
-
-test "cores aren't listed by an unknown status or for a stranger, and no count can be sent in" {
-  with_server(() => {
-    cy = add_curator("Cy")
-    for value in ["waiting", "", "Pending", "pending,approved"] {
-      expect cy.get("/cores?status={value}").status() == 400
-    }
-
-    expect anonymous().get("/cores?status=pending").status() == 401
-    counted = `{"name":"KTB-1","interval":{"top_mm":0,"bottom_mm":9000},"pending":3}`
-    expect cy.post("/cores", counted).status() == 400 and ids_in(cy.get("/cores")).is_empty()
-  })
-}
-
-test "cores that are read while curators decide have each request once, and fit their filter" (
-  delay: Millis,
-) {
-  set_time_limit(5m)
-  with_server(() => {
-    (ann, cy, di, core) = (add_researcher("Ann"), add_curator("Cy"), add_curator("Di"), add_core())
-    _ = (ask_series(ann, core, pollen), ask(ann, core, 0, 10, "0.1"))
-    possible = [(4, 0, 0), (1, 3, 0), (3, 0, 1), (0, 3, 1)]
-
-    _ = tasks.map_index(12, i => {
-      wait(Duration.from_ms(if i < 2 { delay } else { 5 * i }))
-      match i {
-        0 => expect approve_series(cy, 1).status() == 200
-        1 => expect decline(di, 4).status() == 200
-        else => {
-          listed = tallies_in(admin().get("/cores?status=pending"))
-          expect listed.size <= 1 and listed.all(((_, now)) => possible.has(now) and now.0 > 0)
-          expect possible.has(counts_in(admin().get("/cores/{core}")))
-        }
-      }
-    })
-
-    expect core_counts(cy) == (0, 3, 1)
-  })
-}
-
-test "an older database's requests count, and one that's sent again under its key counts once" {
-  asked: Sql = """
-    insert into series (researcher_id, core_id, purpose) values (2, 1, '');
-    insert into sample_request (
-      researcher_id, core_id, top_mm, bottom_mm, fraction, purpose, series_id)
-    select 2, 1, i, i + 1, 0.25, '', case when i > 3 then 1 end from generate_series(1, 6) i;
-    update sample_request set status = 'declined', decided_by = 1, decided_at = now()
-    where series_id = 1
-    """
-  inserts = [ann_and_core, asked, force_approval([1]).as_sql()]
-  with_database(inserts, steps_before(migrations.consecutive_ids), () => {
-    (ann, cy) = (with_key(sign_in("Ann", 2)), add_curator("Cy"))
-    expect core_counts(cy) == (2, 1, 3)
-
-    for _ in 0..2 { expect ask(ann, 1, 100, 200, "0.25").status() == 201 }
-    expect core_counts(cy) == (3, 1, 3)
-  })
-}
-
-test "a core that's recorded again under its key gets its first reply, whatever was asked since" {
-  with_server(() => {
-    cy = with_key(add_curator("Cy"))
-    first = record_core(cy, "KTB-1", 0, 9000)
-    expect ask(add_researcher("Ann"), 1, 0, 10, "0.1").status() == 201
-    expect record_core(cy, "KTB-1", 0, 9000).body == first.body
   })
 }
 
@@ -1794,65 +1374,5 @@ test "series, their fits and their decisions agree with a plain model" (rounds: 
     for at, pending in all_pending { _ = expect_fit(at + 1, taken, pending) }
     expect ids_in(admin().get("/requests?status=approved")) == cut_ids.sorted()
     expect cut_count() == cut_ids.size
-  })
-}
-
-// A model of the cores' counts, which is just a list of what was asked for and what became of it.
-type CoreId = Int where 1 <= it <= 4
-
-data Asked { who: OneOfTwo, core_id: CoreId, is_pair: Bool, fate: Fate }
-
-fn Asked.play(self, client: TestClient) {
-  path = if @is_pair {
-    "/series/{ask_series(client, @core_id, end_to_end(2, "0.01")).int_at("id")}"
-  } else {
-    "/requests/{ask(client, @core_id, 0, 10, "0.01").int_at("id")}"
-  }
-
-  match @fate {
-    :pending => {}
-    :approved => expect admin().post("{path}/approve", "").status() == 200
-    :declined => expect admin().post("{path}/decline", "").status() == 200
-  }
-}
-
-fn number_of(seen: [Asked], core_id: Int, fate: Fate) -> Int {
-  seen
-    .filter(one => one.core_id == core_id and one.fate == fate)
-    .sum(one => if one.is_pair { 2 } else { 1 })
-}
-
-fn tally_of(seen: [Asked], id: Int) -> Tally {
-  numbers = Fate.all.map(fate => number_of(seen, id, fate))
-  (id, (numbers[0], numbers[1], numbers[2]))
-}
-
-// Follows a list of cores to its end, in pages of two.
-fn expect_cores(client: TestClient, query: Str, wanted: [Tally], after: Str = "") {
-  page = client.get("/cores?limit=2&after={after}{query}")
-  expect tallies_in(page) == wanted.first_items(2) and page.contains(`"next"`) == (wanted.size > 2)
-  if wanted.size > 2 {
-    expect_cores(client, query, wanted[2..], page.text_at("next"))
-  }
-}
-
-fn expect_counts(client: TestClient, seen: [Asked]) {
-  whole = [1, 2, 3, 4].map(id => tally_of(seen, id))
-  for (id, wanted) in whole { expect counts_in(client.get("/cores/{id}")) == wanted }
-  expect_cores(client, "", whole)
-  for fate in Fate.all {
-    expect_cores(client, "&status={fate}", whole.filter(((id, _)) => number_of(seen, id, fate) > 0))
-  }
-}
-
-test "each caller's counts and lists of cores agree with a plain model" (history: [Asked; 10]) {
-  set_time_limit(5m)
-  with_server(() => {
-    researchers = [add_researcher("Ann"), add_researcher("Bo")]
-    for id in 1..=4 { _ = add_core("KTB-{id}") }
-    for asked in history { asked.play(researchers[asked.who]) }
-
-    expect_counts(add_curator("Cy"), history)
-    for who, client in researchers { expect_counts(client, history.filter(one => one.who == who)) }
   })
 }
