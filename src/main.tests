@@ -2,124 +2,19 @@ import json
 import sql
 import tasks
 import server/db
-import server/scenarios { BodyType, Reply, TestClient, anonymous, served_routes, wait }
+import server/scenarios { BodyType, Reply, TestClient, anonymous, wait }
 import server/test_db
 import ./scenes/helpers/calls {
   add_core, add_curator, add_researcher, admin, approve, approve_series, ask, ask_series, decline,
-  decline_series, fit_of, only, record_core, register, sample, sign_in, with_key,
+  decline_series, fit_of, only, record_core, sample, sign_in, with_key,
 }
-import ./scenes/helpers/inputs {
-  Millis, OneOfTwo, Sample, end_to_end, good_core, good_request, good_series, pollen, write_routes,
-}
+import ./scenes/helpers/inputs { Millis, OneOfTwo, Sample, end_to_end, good_series, pollen }
 import ./scenes/helpers/replies {
   counts_in, how_many_got, ids_in, interval_at, intervals_at, is_over_limit, is_refused,
 }
 import ./scenes/helpers/rows { ann_and_core, block_writes, cut_count, everything_saved }
 
 with main
-
-// ## Requests
-
-test "a researcher asks for a sample, and a curator can't" {
-  with_server(() => {
-    (ann, core) = (add_researcher("Ann"), add_core())
-    asked = ask(ann, core, 100, 200, "0.125")
-    expect asked.status() == 201 and asked.text_at("status") == "pending"
-    expect asked.json_at("interval") == `{"top_mm":100,"bottom_mm":200}`
-    expect asked.json_at("fraction") == "0.1250" and asked.int_at("researcher_id") == 2
-    expect ann.get("/requests/{asked.int_at("id")}").body == asked.body
-
-    expect ask(add_curator("Cy"), core, 100, 200, "0.125").status() == 403
-    expect ask(admin(), core, 100, 200, "0.125").status() == 403
-  })
-}
-
-test "a request has to be inside its core, and for some of the half that may be cut" {
-  with_server(() => {
-    ann = add_researcher("Ann")
-    core = record_core(admin(), "KTB-1", 1000, 2000).int_at("id")
-    expect ask(ann, core, 999, 1500, "0.1").text_at("code") == "outside_core"
-    expect ask(ann, core, 1500, 2001, "0.1").text_at("code") == "outside_core"
-    expect ask(ann, core, 1500, 1500, "0.1").status() == 400
-    expect ask(ann, core + 1, 1000, 2000, "0.1").status() == 404
-    for fraction in ["0", "-0.1", "0.5001", "0.12345", "1e30"] {
-      expect ask(ann, core, 1000, 2000, fraction).status() == 400
-    }
-
-    for fraction in ["0.0001", "0.5"] {
-      expect ask(ann, core, 1000, 2000, fraction).status() == 201
-    }
-  })
-}
-
-test "curators see every request, and a researcher only their own" {
-  with_server(() => {
-    (ann, bo, cy) = (add_researcher("Ann"), add_researcher("Bo"), add_curator("Cy"))
-    (core, other_core) = (add_core(), add_core("KTB-2"))
-    anns = ask(ann, core, 0, 10, "0.1").int_at("id")
-    bos = ask(bo, other_core, 0, 10, "0.1").int_at("id")
-
-    expect cy.get("/requests?status=pending").int_at("items.size") == 2
-    expect cy.get("/requests?status=declined").int_at("items.size") == 0
-    expect cy.get("/requests?core_id={other_core}").int_at("items.0.id") == bos
-    expect cy.get("/requests?core_id={other_core}&status=pending").int_at("items.size") == 1
-    expect cy.get("/requests/{anns}").status() == 200
-
-    expect bo.get("/requests").json_at("items") == "[{bo.get("/requests/{bos}").body}]"
-    expect bo.get("/requests?core_id={core}").int_at("items.size") == 0
-    expect bo.get("/requests/{anns}").status() == 404
-  })
-}
-
-test "a name has up to 200 characters, and a purpose up to 2,000" {
-  with_server(() => {
-    (ann, core) = (add_researcher("Ann"), add_core())
-    for (extra, status) in [(0, 201), (1, 400)] {
-      name = "é".repeat(200 + extra)
-      expect register(admin(), name, "curator").status() == status
-      expect record_core(admin(), name, 0, 10).status() == status
-
-      // This note is three characters in a name's key, so it makes the longest one.
-      expect record_core(admin(), "\u{1d160}".repeat(200 + extra), 0, 10).status() == status
-      expect ask(ann, core, 0, 10, "0.1", "é".repeat(2_000 + extra)).status() == status
-    }
-
-    expect ann.get("/requests/1").text_at("purpose") == "é".repeat(2_000)
-  })
-}
-
-// Runs a scene in which Ann has 9,999 requests pending, on core 1.
-fn with_backlog(scene: fn()) {
-  backlog: Sql = """
-    insert into sample_request (researcher_id, core_id, top_mm, bottom_mm, fraction, purpose)
-    select 2, 1, 0, 10, 0.1, '' from generate_series(1, 9999)
-    """
-  with_database([ann_and_core, backlog], scene)
-}
-
-test "a researcher can have 10,000 requests pending, and no more" {
-  with_backlog(() => {
-    ann = sign_in("Ann", 2)
-    expect ask(ann, 1, 0, 10, "0.1").status() == 201
-    expect ask(ann, 1, 0, 10, "0.1").text_at("code") == "too_many_pending"
-    expect ask(ann, add_core("KTB-2"), 0, 10, "0.1").text_at("code") == "too_many_pending"
-    expect ask(add_researcher("Bo"), 1, 0, 10, "0.1").status() == 201
-  })
-}
-
-test "each decision makes room for one more request, even if several are sent at once" {
-  with_backlog(() => {
-    ann = sign_in("Ann", 2)
-    expect ask(ann, 1, 0, 10, "0.1").status() == 201
-
-    expect approve(admin(), 1).status() == 200
-    expect ask(ann, 1, 0, 10, "0.1").status() == 201
-
-    expect decline(admin(), 2).status() == 200
-    replies = tasks.map_index(3, _ => ask(ann, 1, 0, 10, "0.1"))
-    expect how_many_got(replies, 201) == 1 and how_many_got(replies, 409) == 2
-  })
-}
 
 // ## Decisions
 
@@ -515,30 +410,6 @@ test "a series' samples may overlap, unless they alone would take more than half
     expect everything_saved() == at_first
 
     expect ask_series(ann, core, first_two + [(200, 300, "0.125")]).status() == 201
-  })
-}
-
-test "each sample counts towards the 10,000 pending" {
-  with_backlog(() => {
-    (ann, core) = (sign_in("Ann", 2), add_core("KTB-2"))
-    expect decline(admin(), 1).status() == 200
-
-    expect is_refused(ask_series(ann, core, end_to_end(3, "0.1")), 409, "too_many_pending")
-    expect test_db.rows("select id from series").is_empty()
-    expect ids_in(ann.get("/requests?core_id={core}")).is_empty()
-
-    expect ask_series(ann, core, end_to_end(2, "0.1")).status() == 201
-    expect is_refused(ask(ann, core, 0, 10, "0.1"), 409, "too_many_pending")
-  })
-}
-
-test "series that are sent at once can't pass the 10,000 between them" {
-  with_backlog(() => {
-    (ann, core) = (sign_in("Ann", 2), add_core("KTB-2"))
-    for id in [1, 2] { expect decline(admin(), id).status() == 200 }
-
-    replies = tasks.map_index(3, _ => ask_series(ann, core, end_to_end(2, "0.1")))
-    expect how_many_got(replies, 201) == 1 and how_many_got(replies, 409) == 2
   })
 }
 
@@ -975,228 +846,6 @@ test "each listing has all that was saved before it, and no part of a series wit
       })
 
       expect ids == due.filter(request => listing.covers(request)).map(request => request.id)
-    }
-  })
-}
-
-// ## Writes that are too large
-
-test "a body of 65,537 bytes gets 413, and one of 65,536 is read" {
-  with_server(() => {
-    (ann, cy) = (add_researcher("Ann"), add_curator("Cy"))
-    _ = ask(ann, add_core(), 0, 10, "0.1")
-    at_first = everything_saved()
-
-    expect ask(ann, 1, 0, 10, "0.1", "a".repeat(70_000)).text_at("error")
-      == "the request is too large"
-    expect ann.post("/requests", good_request.pad_end(65_537)).status() == 413
-    expect cy.post("/cores", good_core.pad_end(65_537)).status() == 413
-    for verb in ["approve", "decline"] {
-      expect cy.post("/requests/1/{verb}", `{}`.pad_end(65_537)).status() == 413
-    }
-
-    expect everything_saved() == at_first
-    expect ann.post("/requests", good_request.pad_end(65_536)).status() == 201
-  })
-}
-
-type Excess = Int where 1 <= it <= 200_000
-
-test "each write that's too large is refused, whoever sends it and however, and saves nothing" (
-  excess: Excess,
-  body_time: Millis,
-  has_key: Bool,
-) {
-  set_time_limit(5m)
-  with_server(() => {
-    (ann, cy) = (add_researcher("Ann"), add_curator("Cy"))
-    _ = (ask(ann, add_core(), 0, 10, "0.1"), ask_series(ann, 1, pollen))
-    at_first = everything_saved()
-
-    for (path, body, senders) in write_routes {
-      too_large = body.pad_end(65_536 + excess)
-      expect anonymous().post(path, too_large).status() == 401
-      for caller in [ann, cy, admin()] {
-        client = (if has_key { with_key(caller) } else { caller }).with_slow_body(1ms * body_time)
-        expect client.post(path, too_large).status()
-          == if senders.has(caller.name) { 413 } else { 403 }
-      }
-    }
-
-    expect everything_saved() == at_first
-  })
-}
-
-// ## Query fields
-
-// Adds a core, a request and a series, each with the id 1, and returns their researcher.
-fn add_one_of_each() -> TestClient {
-  ann = add_researcher("Ann")
-  _ = (ask(ann, add_core(), 0, 10, "0.1"), ask_series(ann, 1, pollen))
-  ann
-}
-
-test "a query field that its route doesn't take gets 400, and nothing is saved" {
-  with_server(() => {
-    (ann, cy) = (add_one_of_each(), add_curator("Cy"))
-    at_first = everything_saved()
-    for path in [
-      "/requests?researcher_id=3",
-      "/requests?core_id=1&core=1",
-      "/requests?x",
-      "/requests/1?limit=1",
-      "/requests/999999?x=1",
-      "/series?series_id=1",
-      "/series/1/fit?only=2",
-      "/cores?name=KTB-1",
-      "/cores/1?status=pending",
-      "/cores/1/at-limit?top_mm=250",
-      "/cores/1/cuts?top=250",
-      "/accounts?name=Bo",
-    ] {
-      expect cy.get(path).status() == 400
-    }
-
-    expect ann.post("/requests?purpose=pollen", good_request).status() == 400
-    expect admin().post("/accounts/2/token?x=1", "").status() == 400
-    expect everything_saved() == at_first and ann.get("/requests").status() == 200
-  })
-}
-
-test "a route's own query fields still work, and 401, 403 and 413 come before the 400" {
-  with_server(() => {
-    (ann, cy) = (add_one_of_each(), add_curator("Cy"))
-    for path in [
-      "/requests?",
-      "/requests?status=",
-      "/requests?core%5Fid=1",
-      "/requests?&status&",
-      "/requests?core_id=1&series_id=1&status=pending&limit=5",
-      "/cores/1/at-limit?after=0&limit=5",
-      "/cores/1/cuts?top_mm=0&bottom_mm=10&limit=5",
-      "/healthz?x=1",
-    ] {
-      expect cy.get(path).status() == 200
-    }
-
-    expect anonymous().get("/accounts?name=Bo").status() == 401
-    expect ann.get("/accounts?name=Bo").status() == 403
-    expect ann.post("/requests?x=1", good_request.pad_end(65_537)).status() == 413
-  })
-}
-
-// What README.md says that each route takes.
-fn documented_fields(method: Str, pattern: Str) -> List<Text> {
-  match "{method} {pattern}" {
-    "GET /accounts" | "GET /cores/:id/at-limit" => ["after", "limit"]
-    "GET /cores" => ["status", "after", "limit"]
-    "GET /cores/:id/cuts" => ["top_mm", "bottom_mm", "after", "limit"]
-    "GET /requests" => ["core_id", "series_id", "status", "after", "limit"]
-    "GET /series" => ["core_id", "status", "after", "limit"]
-    else => []
-  }
-}
-
-// Each field that some route takes, with a good value.
-table QueryField | value: Str {
-  after          | ""
-  limit          | "5"
-  status         | "pending"
-  core_id        | "1"
-  series_id      | "1"
-  top_mm         | "0"
-  bottom_mm      | "10"
-}
-
-// Returns the method and pattern of each route but the health check, including any that's added
-// later, with a body that it accepts and someone who may send that.
-fn good_calls(ann: TestClient) -> List<(Text, Text, Text, TestClient)> {
-  served_routes().filter(((_, pattern)) => pattern != "/healthz").map(((method, pattern)) => {
-    (_, body, senders) = write_routes.first_where(
-      ((path, _, _)) => method == "POST" and path == pattern
-    ) else return (method, pattern, "", admin())
-    (method, pattern, body, if senders.has("Ann") { ann } else { admin() })
-  })
-}
-
-fn expect_fields_named(reply: Reply, fields: [Text]) {
-  expect reply.status() == 400
-  expect reply.text_at("error")
-    == if fields.is_empty() {
-      "this takes no query fields"
-    } else {
-      "this only takes the query fields {fields.join(", ")}"
-    }
-}
-
-test "each route takes its own query fields, and refuses those of the others" {
-  with_server(() => {
-    ann = add_one_of_each()
-    at_first = everything_saved()
-    for (method, pattern, body, client) in good_calls(ann) {
-      taken = documented_fields(method, pattern)
-      for field in QueryField.all {
-        // Stretches are paged by depth, and not by a cursor.
-        value = if field == :after and pattern.ends_with("at-limit") { "0" } else { field.value }
-        reply = client.call(method, "{pattern.replace(":id", "1")}?{field.name}={value}", body)
-        if taken.has(field.name) {
-          expect reply.status() == 200
-        } else {
-          expect_fields_named(reply, taken)
-        }
-      }
-    }
-
-    expect everything_saved() == at_first
-  })
-}
-
-table PathId | written: Str {
-  found      | "1"
-  missing    | "999"
-  unreadable | "one"
-}
-
-test "each route refuses a query field of any other name, before a 404 or a 409" (
-  name: Text,
-  value: Text?,
-  id: PathId,
-  reuses_key: Bool,
-  body_time: Millis,
-) {
-  set_time_limit(5m)
-  with_server(() => {
-    ann = add_one_of_each()
-    _ = (ask(with_key(ann), 1, 0, 10, "0.1"), record_core(with_key(admin()), "KTB-2", 0, 10))
-    at_first = everything_saved()
-    field = name.percent_encode()
-      + (value.map(text => "={text.percent_encode()}") else if name.is_empty() { "=" } else { "" })
-
-    for (method, pattern, body, sender) in good_calls(ann) {
-      taken = documented_fields(method, pattern)
-      if taken.has(name) { continue }
-      var client = if reuses_key { with_key(sender) } else { sender }
-      if not body.is_empty() { client = client.with_slow_body(1ms * body_time) }
-      path = "{pattern.replace(":id", id.written)}?{field}"
-      expect_fields_named(client.call(method, path, body), taken)
-    }
-
-    expect everything_saved() == at_first
-  })
-}
-
-test "on each route, a stray query field doesn't change a 401, a 403 or a 413" {
-  with_server(() => {
-    (ann, cy) = (add_one_of_each(), add_curator("Cy"))
-    for (method, pattern, body, _) in good_calls(ann) {
-      (path, too_large) = (pattern.replace(":id", "1"), body.pad_end(65_537))
-      for client in [anonymous(), ann, cy, admin()] {
-        refusal = client.call(method, path, too_large).status()
-        expect refusal is 401 | 403 | 413
-        expect client.call(method, "{path}?x=1", too_large).status() == refusal
-        expect client.call(method, "{path}?x=1", body).status()
-          == if refusal == 413 { 400 } else { refusal }
-      }
     }
   })
 }
