@@ -1,342 +1,21 @@
-import json
 import sql
 import tasks
 import server/db
-import server/scenarios { BodyType, Reply, TestClient, anonymous, wait }
+import server/scenarios { Reply, TestClient, anonymous, wait }
 import server/test_db
 import ./scenes/helpers/calls {
   add_core, add_curator, add_researcher, admin, approve, approve_series, ask, ask_series, decline,
-  decline_series, fit_of, only, record_core, sample, sign_in, with_key,
+  decline_series, fit_of, only, sample, sign_in, with_key,
 }
-import ./scenes/helpers/inputs { Millis, OneOfTwo, Sample, end_to_end, good_series, pollen }
+import ./scenes/helpers/inputs {
+  Millis, OneOfTwo, Sample, end_to_end, good_series, pollen, three_metres,
+}
 import ./scenes/helpers/replies {
   counts_in, how_many_got, ids_in, interval_at, intervals_at, is_over_limit, is_refused,
 }
 import ./scenes/helpers/rows { ann_and_core, block_writes, cut_count, everything_saved }
 
 with main
-
-// ## Decisions
-
-test "a curator declines a request once, and its researcher sees that" {
-  with_server(() => {
-    (ann, cy) = (add_researcher("Ann"), add_curator("Cy"))
-    id = ask(ann, add_core(), 0, 10, "0.1").int_at("id")
-    expect decline(ann, id).status() == 403 and decline(anonymous(), id).status() == 401
-    expect decline(cy, id + 1).status() == 404
-
-    declined = decline(cy, id)
-    expect declined.text_at("status") == "declined" and declined.int_at("decided_by") == 3
-    expect decline(admin(), id).text_at("code") == "already_decided"
-    expect ann.get("/requests/{id}").body == declined.body
-  })
-}
-
-test "a curator approves a request once, and a researcher never can" {
-  with_server(() => {
-    (ann, bo, cy) = (add_researcher("Ann"), add_researcher("Bo"), add_curator("Cy"))
-    id = ask(ann, add_core(), 100, 200, "0.25").int_at("id")
-    expect approve(ann, id).status() == 403 and approve(bo, id).status() == 403
-    expect approve(anonymous(), id).status() == 401 and approve(cy, id + 1).status() == 404
-    expect cut_count() == 0
-
-    approved = approve(cy, id)
-    expect approved.text_at("status") == "approved" and approved.int_at("decided_by") == 4
-    expect approve(cy, id).text_at("code") == "already_decided"
-    expect decline(cy, id).text_at("code") == "already_decided"
-    expect ann.get("/requests/{id}").body == approved.body
-    expect test_db.rows("select cut::text from cut") == [["(1,2,1,100,200,0.2500)"]]
-  })
-}
-
-test "an approval that names a smaller fraction is refused, and nothing is cut" {
-  with_server(() => {
-    (ann, cy, core) = (add_researcher("Ann"), add_curator("Cy"), add_core())
-    id = ask(ann, core, 1000, 2000, "0.25").int_at("id")
-    path = "/requests/{id}/approve"
-    expect cy.post(path, `{"fraction": 0.125}`).status() == 400
-    expect cy.post(path, "fraction=0.125", :form).status() == 400
-    expect cy.post("{path}?fraction=0.125", "").status() == 400
-    expect ann.get("/requests/{id}").text_at("status") == "pending"
-    expect cy.get("/cores/{core}/cuts").int_at("items.size") == 0
-
-    expect cy.post(path, `{}`).status() == 200
-    made = cy.get("/cores/{core}/cuts")
-    expect made.int_at("items.size") == 1 and made.json_at("items.0.fraction") == "0.2500"
-  })
-}
-
-test "a decline that gives a reason is refused, since the reason would be lost" {
-  with_server(() => {
-    (ann, cy) = (add_researcher("Ann"), add_curator("Cy"))
-    id = ask(ann, add_core(), 1000, 2000, "0.25").int_at("id")
-    for (client, status) in [(cy, 400), (ann, 403), (anonymous(), 401)] {
-      expect client.post("/requests/{id}/decline", `{"reason": "too much"}`).status() == status
-    }
-
-    expect decline(cy, id).status() == 200
-  })
-}
-
-const empty_bodies: List<Text> = ["", `{}`, " \{\n\t\}\r\n"]
-
-const other_bodies: List<Text> = [
-  `{"fraction":0.125}`,
-  `{"interval":{"top_mm":0,"bottom_mm":5}}`,
-  `{"reason":null}`,
-  `{"":{}}`,
-  `{}{"fraction":0.125}`,
-  `{`,
-  `[]`,
-  `null`,
-  `""`,
-  "0.125",
-  "fraction=0.125",
-  " ",
-]
-
-const queries: List<Text> = [
-  "?fraction=0.125", "?reason=", "?reason", "?=1", "?id=1", "?&a", "?%ff",
-]
-
-test "a decision is only saved if nothing came with it, and who is calling is checked first" {
-  (verb, body_type) = (each("approve", "decline"), each(BodyType.json, :form, :text))
-  with_server(() => {
-    (ann, cy, core) = (add_researcher("Ann"), add_curator("Cy"), add_core())
-    ids = empty_bodies.map(_ => ask(ann, core, 0, 10, "0.1").int_at("id"))
-    at_first = everything_saved()
-
-    var unwanted = List<(Text, Text)>()
-    for body in other_bodies { unwanted.push(("", body)) }
-    for query in queries {
-      for body in empty_bodies { unwanted.push((query, body)) }
-    }
-
-    for (query, body) in unwanted {
-      for (client, status) in [(cy, 400), (admin(), 400), (ann, 403), (anonymous(), 401)] {
-        expect client.post("/requests/1/{verb}{query}", body, body_type).status() == status
-      }
-    }
-
-    expect everything_saved() == at_first and cut_count() == 0
-    for i, body in empty_bodies {
-      expect cy.post("/requests/{ids[i]}/{verb}", body, body_type).status() == 200
-    }
-  })
-}
-
-test "no field, of any name or value, gets a decision saved" (name: Text, value: json.Sample) {
-  set_time_limit(5m)
-  with_server(() => {
-    ann = add_researcher("Ann")
-    _ = (ask(ann, add_core(), 0, 10, "0.1"), ask_series(ann, 1, pollen))
-    body = json.object().put(name, value.tree()).finish()
-    beside_only = json.object().put("only", [2]).put(name, value.tree()).finish()
-    for verb in ["approve", "decline"] {
-      expect admin().post("/requests/1/{verb}", body).status() == 400
-      expect admin().post("/requests/1/{verb}?{name.percent_encode()}=1", "").status() == 400
-      expect admin().post("/series/1/{verb}", beside_only).status() == 400
-      expect admin().post("/series/1/{verb}?{name.percent_encode()}=1", "").status() == 400
-    }
-
-    expect counts_in(admin().get("/series/1")) == (3, 0, 0)
-    expect admin().get("/requests/1").text_at("status") == "pending"
-  })
-}
-
-test "a refusal names the depths that would go over, and changes nothing" {
-  with_server(() => {
-    (ann, core) = (add_researcher("Ann"), add_core())
-    for (top, bottom, fraction) in [(0, 300, "0.25"), (200, 500, "0.125"), (700, 900, "0.5")] {
-      expect sample(ann, core, top, bottom, fraction).status() == 200
-    }
-
-    id = ask(ann, core, 100, 800, "0.25").int_at("id")
-    refused = approve(admin(), id)
-    expect refused.status() == 409 and refused.text_at("code") == "over_limit"
-    expect refused.json_at("stretches")
-      == `[{"top_mm":200,"bottom_mm":300},{"top_mm":700,"bottom_mm":800}]`
-    expect refused.text_at("error")
-      == "less than half would stay archived in the stretch from 200 to 300 mm, and in 1 more below that"
-
-    expect ann.get("/requests/{id}").text_at("status") == "pending"
-    expect cut_count() == 3
-    expect decline(admin(), id).status() == 200
-  })
-}
-
-test "only approved cuts of the same core that share a depth count against a request" {
-  with_server(() => {
-    (ann, core) = (add_researcher("Ann"), add_core())
-    _ = ask(ann, core, 100, 200, "0.5")
-    declined = ask(ann, core, 100, 200, "0.5").int_at("id")
-    expect decline(admin(), declined).status() == 200
-    expect approve(admin(), declined).text_at("code") == "already_decided"
-    expect sample(ann, add_core("KTB-2"), 100, 200, "0.5").status() == 200
-
-    expect sample(ann, core, 100, 200, "0.5").status() == 200
-    expect sample(ann, core, 0, 101, "0.0001").json_at("stretches")
-      == `[{"top_mm":100,"bottom_mm":101}]`
-    expect sample(ann, core, 199, 300, "0.0001").json_at("stretches")
-      == `[{"top_mm":199,"bottom_mm":200}]`
-    expect sample(ann, core, 150, 160, "0.0001").text_at("error")
-      == "less than half would stay archived in the stretch from 150 to 160 mm"
-    expect sample(ann, core, 0, 100, "0.5").status() == 200
-    expect sample(ann, core, 200, 300, "0.5").status() == 200
-  })
-}
-
-// ## Reports
-
-test "curators see which stretches are at their limit, and who holds each" {
-  with_server(() => {
-    (ann, bo, core) = (add_researcher("Ann"), add_researcher("Bo"), add_core())
-    path = "/cores/{core}/at-limit"
-    expect admin().get(path).body == `{"items":[]}`
-
-    for (top, bottom, fraction) in [(0, 200, "0.25"), (200, 300, "0.25"), (500, 600, "0.5")] {
-      expect sample(ann, core, top, bottom, fraction).status() == 200
-    }
-
-    for (top, bottom, fraction) in [(100, 400, "0.25"), (600, 700, "0.4999")] {
-      expect sample(bo, core, top, bottom, fraction).status() == 200
-    }
-
-    report = add_curator("Cy").get(path)
-    expect report.int_at("items.size") == 2
-    expect report.json_at("items.0.interval") == `{"top_mm":100,"bottom_mm":300}`
-    expect report.json_at("items.0.holders") == `[{"id":2,"name":"Ann"},{"id":3,"name":"Bo"}]`
-    expect report.json_at("items.1.interval") == `{"top_mm":500,"bottom_mm":600}`
-    expect report.json_at("items.1.holders") == `[{"id":2,"name":"Ann"}]`
-
-    expect admin().get("{path}?limit=1").body
-      == `{"items":[` + report.json_at("items.0") + `],"next":300}`
-    expect admin().get("{path}?limit=1&after=300").body
-      == `{"items":[` + report.json_at("items.1") + `]}`
-    expect ann.get(path).status() == 403 and admin().get("/cores/9/at-limit").status() == 404
-  })
-}
-
-test "the report reaches both ends of a core that starts below the surface" {
-  with_server(() => {
-    ann = add_researcher("Ann")
-    core = record_core(admin(), "KTB-1", 1000, 2000).int_at("id")
-    for top in [1000, 1999] {
-      expect sample(ann, core, top, top + 1, "0.5").status() == 200
-    }
-
-    report = admin().get("/cores/{core}/at-limit")
-    expect report.json_at("items.0.interval") == `{"top_mm":1000,"bottom_mm":1001}`
-    expect report.json_at("items.1.interval") == `{"top_mm":1999,"bottom_mm":2000}`
-  })
-}
-
-test "a stretch that grows between two pages is shown again, whole" {
-  with_server(() => {
-    (ann, bo, core) = (add_researcher("Ann"), add_researcher("Bo"), add_core())
-    for top in [100, 500] {
-      expect sample(ann, core, top, top + 100, "0.5").status() == 200
-    }
-
-    path = "/cores/{core}/at-limit?limit=1"
-    expect admin().get(path).int_at("next") == 200
-    expect sample(bo, core, 200, 300, "0.5").status() == 200
-
-    page = admin().get("{path}&after=200")
-    expect page.json_at("items.0.interval") == `{"top_mm":100,"bottom_mm":300}`
-    expect page.json_at("items.0.holders") == `[{"id":2,"name":"Ann"},{"id":3,"name":"Bo"}]`
-    expect page.int_at("next") == 300
-  })
-}
-
-test "curators list a core's cuts and their holders, by depth" {
-  with_server(() => {
-    (ann, bo, core) = (add_researcher("Ann"), add_researcher("Bo"), add_core())
-    expect sample(ann, core, 200, 300, "0.1").status() == 200
-    expect sample(bo, core, 100, 200, "0.2").status() == 200
-    expect sample(bo, add_core("KTB-2"), 100, 200, "0.2").status() == 200
-    _ = ask(bo, core, 0, 500, "0.1")
-
-    path = "/cores/{core}/cuts"
-    anns = `{"request_id":1,"researcher_id":2,"researcher_name":"Ann",`
-      + `"interval":{"top_mm":200,"bottom_mm":300},"fraction":0.1000}`
-    bos = `{"request_id":2,"researcher_id":3,"researcher_name":"Bo",`
-      + `"interval":{"top_mm":100,"bottom_mm":200},"fraction":0.2000}`
-    expect admin().get(path).json_at("items") == "[{bos},{anns}]"
-    expect admin().get("{path}?top_mm=199&bottom_mm=201").json_at("items") == "[{bos},{anns}]"
-    expect admin().get("{path}?top_mm=200").json_at("items") == "[{anns}]"
-    expect admin().get("{path}?bottom_mm=200").json_at("items") == "[{bos}]"
-    expect admin().get("{path}?top_mm=250&bottom_mm=250").status() == 400
-
-    next = admin().get("{path}?limit=1").text_at("next")
-    expect admin().get("{path}?after={next}").json_at("items") == "[{anns}]"
-    expect ann.get(path).status() == 403 and admin().get("/cores/9/cuts").status() == 404
-  })
-}
-
-test "cuts are paged by their tops, and those that tie by their requests" {
-  with_server(() => {
-    (ann, core) = (add_researcher("Ann"), add_core())
-    for (top, bottom) in [(10, 30), (0, 90), (10, 20)] {
-      expect sample(ann, core, top, bottom, "0.1").status() == 200
-    }
-
-    path = "/cores/{core}/cuts?limit=2"
-    first = admin().get(path)
-    expect first.int_at("items.0.request_id") == 2 and first.int_at("items.1.request_id") == 1
-    second = admin().get("{path}&after={first.text_at("next")}")
-    expect second.int_at("items.size") == 1 and second.int_at("items.0.request_id") == 3
-  })
-}
-
-// ## Curators who act at once
-
-test "of six approvals at once, only the two that fit get through" {
-  with_server(() => {
-    (ann, core) = (add_researcher("Ann"), add_core())
-    curators = [add_curator("Cy"), add_curator("Di")]
-    ids = List.filled_by(6, i => ask(ann, core, i, 100 + i, "0.25").int_at("id"))
-
-    replies = tasks.map_index(6, i => approve(curators[i % 2], ids[i]))
-    expect how_many_got(replies, 200) == 2 and how_many_got(replies, 409) == 4
-    expect cut_count() == 2
-  })
-}
-
-test "a request that three curators decide at once is decided once" {
-  with_server(() => {
-    id = ask(add_researcher("Ann"), add_core(), 0, 10, "0.1").int_at("id")
-    curators = [add_curator("Cy"), add_curator("Di"), add_curator("Ed")]
-
-    replies = tasks.map_index(3, i => if i == 1 {
-      decline(curators[i], id)
-    } else {
-      approve(curators[i], id)
-    })
-
-    expect how_many_got(replies, 200) == 1 and how_many_got(replies, 409) == 2
-    expect cut_count() == if replies[1].status() == 200 { 0 } else { 1 }
-  })
-}
-
-// This runs many times, with other crashes, lost messages and orders of events.
-test "whatever fails, one of two rival approvals is saved, and its curator's retry says so" {
-  set_time_limit(5m)
-  with_server(() => {
-    (ann, core) = (add_researcher("Ann"), add_core())
-    curators = ["Cy", "Di"].map(name => add_curator(name).with_header("idempotency-key", "k"))
-    ids = [ask(ann, core, 0, 60, "0.3").int_at("id"), ask(ann, core, 40, 100, "0.3").int_at("id")]
-
-    replies = simulate(() => tasks.map_index(2, i => approve(curators[i], ids[i])))
-    retries = tasks.map_index(2, i => approve(curators[i], ids[i]))
-    expect how_many_got(retries, 200) == 1
-
-    (winner, loser) = if retries[0].status() == 200 { (0, 1) } else { (1, 0) }
-    expect replies[loser].end is not :status(200)
-    expect retries[loser].json_at("stretches") == `[{"top_mm":40,"bottom_mm":60}]`
-    expect test_db.rows("select request_id from cut") == [["{ids[winner]}"]]
-  })
-}
 
 // ## Asking for a series
 
@@ -545,58 +224,6 @@ test "a series that doesn't fit is refused whole, and what fits can be approved 
     expect held_stretches() == [((1000, 1200), ["Ann", "Bo"]), ((2010, 2030), ["Ann"])]
     expect ids_in(cy.get("/series?status=declined")) == [id]
     expect ids_in(cy.get("/series?status=pending")).is_empty()
-  })
-}
-
-const three_metres: List<Sample> = [(0, 1000, "0.25"), (1000, 2000, "0.25"), (2000, 3000, "0.25")]
-
-const other_choices: List<Text> = [
-  `{"only": []}`,
-  `{"only": null}`,
-  `{"only": [1, 1]}`,
-  `{"only": [1, 2, 1]}`,
-  `{"only": 1}`,
-  `{"only": ["1"]}`,
-  `{"only": [null]}`,
-  `{"only": [1.5]}`,
-  `{"only": [18446744073709551617]}`,
-  `{"Only": [1]}`,
-  `{"only": [1], "only": [2]}`,
-  `{"only": [1], "fraction": 0.125}`,
-  `[1]`,
-  "only=1",
-]
-
-test "a series isn't decided if anything but its own samples' ids came with the call" {
-  verb = each("approve", "decline")
-  with_server(() => {
-    (ann, cy, core) = (add_researcher("Ann"), add_curator("Cy"), add_core())
-    _ = (
-      ask_series(ann, core, three_metres),
-      ask(ann, core, 0, 10, "0.1"),
-      ask_series(ann, core, pollen),
-    )
-    at_first = everything_saved()
-
-    // These come before the 404 for series 9.
-    for id in [1, 9] {
-      path = "/series/{id}/{verb}"
-      for body in other_bodies + other_choices { expect cy.post(path, body).status() == 400 }
-      for query in queries + ["?only=1"] {
-        for body in ["", `{}`, `{"only": [1]}`] {
-          expect cy.post("{path}{query}", body).status() == 400
-        }
-      }
-    }
-
-    // Request 4 has no series, 5 has another and the rest don't exist.
-    for stranger in [4, 5, 99, -1] {
-      expect cy.post("/series/1/{verb}", only([1, stranger])).status() == 400
-      expect cy.post("/series/9/{verb}", only([1, stranger])).status() == 404
-    }
-
-    expect cy.post("/series/9/{verb}", "").status() == 404
-    expect everything_saved() == at_first
   })
 }
 

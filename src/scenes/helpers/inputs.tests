@@ -11,6 +11,12 @@ pub type Sample = (Int, Int, Text)
 
 pub const pollen: List<Sample> = [(2000, 2020, "0.25"), (1000, 1020, "0.25"), (3000, 3020, "0.5")]
 
+pub const three_metres: List<Sample> = [
+  (0, 1000, "0.25"),
+  (1000, 2000, "0.25"),
+  (2000, 3000, "0.25"),
+]
+
 // Returns `count` samples, each 10 mm long, that lie end to end.
 pub fn end_to_end(count: Int, fraction: Str, from: Int = 0) -> List<Sample> {
   List.filled_by(count, i => (from + 10 * i, from + 10 * i + 10, "{fraction}"))
