@@ -1,6 +1,7 @@
 // Starts the server for a scene, which runs it beside a database of its own. A file of scenes says
 // `with main`, to get a simulated network and clock, and the server's secrets.
 import keys { FakeKeys, KeyChecks, Keys }
+import sql
 import server/db { Schema }
 import server/scenarios { anonymous, becomes_true, start }
 import server/test_db
