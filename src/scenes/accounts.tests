@@ -26,6 +26,14 @@ test "the admin registers researchers and curators, and strangers can't" {
   })
 }
 
+test "two researchers may have the same name" {
+  with_server(() => {
+    for _ in 0..2 {
+      expect register(admin(), "Ann", "researcher").status() == 201
+    }
+  })
+}
+
 test "only the admin makes accounts and tokens, and no stored token is the admin's" {
   with_server(() => {
     for client in [add_researcher("Ann"), add_curator("Cy")] {

@@ -4,13 +4,29 @@ import tasks
 import server/db
 import server/scenarios { Reply, TestClient, wait }
 import server/test_db
-import ../main { with_database }
-import ./helpers/calls { add_curator, admin, ask, ask_series, sign_in }
+import ../main { with_database, with_server }
+import ./helpers/calls { add_curator, add_one_of_each, admin, ask, ask_series, sign_in }
 import ./helpers/inputs { OneOfTwo, end_to_end }
-import ./helpers/replies { how_many_got, ids_in }
+import ./helpers/replies { has_error, how_many_got, ids_in }
 import ./helpers/rows { ann_and_core }
 
 with main
+
+test "each list takes a limit of 1 to 100, and refuses an `after` that it can't have given" {
+  with_server(() => {
+    _ = add_one_of_each()
+    cy = add_curator("Cy")
+    lists = ["/accounts", "/cores", "/requests", "/series", "/cores/1/cuts", "/cores/1/at-limit"]
+    for list in lists {
+      expect cy.get("{list}?limit=100").status() == 200
+      for limit in [0, 101] {
+        expect has_error(cy.get("{list}?limit={limit}"), 400, "limit: it must be 1 to 100")
+      }
+
+      for after in ["x", "-1"] { expect cy.get("{list}?after={after}").status() == 400 }
+    }
+  })
+}
 
 // ## A series is listed whole or not at all
 

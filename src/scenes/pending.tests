@@ -6,8 +6,8 @@ import ../main { with_database }
 import ./helpers/calls {
   add_core, add_researcher, admin, approve, ask, ask_series, decline, sign_in,
 }
-import ./helpers/inputs { end_to_end }
-import ./helpers/replies { how_many_got, ids_in, is_refused }
+import ./helpers/inputs { Sample, end_to_end }
+import ./helpers/replies { has_error, how_many_got, ids_in, intervals_at, is_refused }
 import ./helpers/rows { ann_and_core }
 
 with main
@@ -66,5 +66,23 @@ test "series that are sent at once can't pass the 10,000 between them" {
 
     replies = tasks.map_index(3, _ => ask_series(ann, core, end_to_end(2, "0.1")))
     expect how_many_got(replies, 201) == 1 and how_many_got(replies, 409) == 2
+  })
+}
+
+test "a series is refused for a sample, then for the limit, and only then for the number pending" {
+  with_backlog(() => {
+    ann = sign_in("Ann", 2)
+    half: Sample = (0, 10, "0.5")
+    expect is_refused(ask_series(ann, 1, [half, (5, 9001, "0.1")]), 400, "outside_core")
+
+    over = ask_series(ann, 1, [half, (5, 15, "0.1")])
+    expect is_refused(over, 400, "over_limit") and intervals_at(over, "stretches") == [(5, 10)]
+
+    too_many = ask_series(ann, 1, [half, (10, 15, "0.1")])
+    expect is_refused(too_many, 409, "too_many_pending")
+    expect too_many.text_at("error") == "you may have 10000 requests pending, and already have 9999"
+
+    expect ask(ann, 1, 0, 10, "0.1").status() == 201
+    expect has_error(ask(ann, 1, 0, 10, "0.1"), 409, "you already have 10000 requests pending")
   })
 }

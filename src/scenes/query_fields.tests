@@ -1,20 +1,12 @@
 // Each route refuses the query fields that it doesn't take.
 import server/scenarios { Reply, TestClient, anonymous, served_routes }
 import ../main { with_server }
-import ./helpers/calls {
-  add_core, add_curator, add_researcher, admin, ask, ask_series, record_core, with_key,
-}
-import ./helpers/inputs { Millis, good_request, pollen, write_routes }
+import ./helpers/calls { add_curator, add_one_of_each, admin, approve, ask, record_core, with_key }
+import ./helpers/inputs { Millis, good_request, write_routes }
+import ./helpers/replies { ids_in, is_refused }
 import ./helpers/rows { everything_saved }
 
 with main
-
-// Adds a core, a request and a series, each with the id 1, and returns their researcher.
-fn add_one_of_each() -> TestClient {
-  ann = add_researcher("Ann")
-  _ = (ask(ann, add_core(), 0, 10, "0.1"), ask_series(ann, 1, pollen))
-  ann
-}
 
 test "a query field that its route doesn't take gets 400, and nothing is saved" {
   with_server(() => {
@@ -177,6 +169,43 @@ test "on each route, a stray query field doesn't change a 401, a 403 or a 413" {
         expect client.call(method, "{path}?x=1", body).status()
           == if refusal == 413 { 400 } else { refusal }
       }
+    }
+  })
+}
+
+test "a spare & is refused by a decision, even before a 404, and by no other write" {
+  with_server(() => {
+    (ann, cy) = (add_one_of_each(), add_curator("Cy"))
+    at_first = everything_saved()
+    for decided in ["/requests/1", "/series/1", "/requests/999"] {
+      for verb in ["approve", "decline"] {
+        expect_fields_named(cy.post("{decided}/{verb}?&", ""), [])
+      }
+    }
+
+    expect everything_saved() == at_first
+    expect ann.post("/requests?&", good_request).status() == 201
+    expect cy.post("/requests/1/approve?", "").status() == 200
+  })
+}
+
+test "a decision's spare & is only noticed after its key and its path have been read" {
+  with_server(() => {
+    _ = add_one_of_each()
+    cy = with_key(add_curator("Cy"))
+    expect cy.post("/requests/one/approve?&", "").status() == 404
+    expect approve(cy, 1).status() == 200
+    expect is_refused(cy.post("/requests/2/approve?&", ""), 409, "key_reused")
+  })
+}
+
+test "an empty filter on series is no filter, but an empty limit or depth gets 400" {
+  with_server(() => {
+    _ = add_one_of_each()
+    cy = add_curator("Cy")
+    for path in ["/series?status=", "/series?core_id="] { expect ids_in(cy.get(path)) == [1] }
+    for path in ["/cores?limit=", "/cores/1/at-limit?after="] {
+      expect cy.get(path).status() == 400
     }
   })
 }

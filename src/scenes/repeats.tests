@@ -1,8 +1,8 @@
 // Writes that are sent again under an Idempotency-Key.
 import ../main { with_server }
 import ./helpers/calls {
-  add_core, add_curator, add_researcher, admin, approve_series, ask, ask_series, decline_series,
-  only, record_core, with_key, with_token,
+  add_core, add_curator, add_one_of_each, add_researcher, admin, approve_series, ask, ask_series,
+  decline_series, only, record_core, with_key, with_token,
 }
 import ./helpers/inputs { pollen }
 import ./helpers/replies { counts_in, ids_in, is_refused }
@@ -19,6 +19,15 @@ test "a request that's sent again under its key is made once, but a token is iss
     tokens =
       List.filled_by(2, _ => with_key(admin()).post("/accounts/2/token", "").text_at("token"))
     expect tokens.map(token => with_token("Ann", token).get("/requests").status()) == [401, 200]
+  })
+}
+
+test "a key can't be used for another request, except by someone else" {
+  with_server(() => {
+    (ann, bo) = (with_key(add_one_of_each()), with_key(add_researcher("Bo")))
+    expect ask(ann, 1, 0, 10, "0.1", "pollen").status() == 201
+    expect is_refused(ask(ann, 1, 0, 10, "0.2", "pollen"), 409, "key_reused")
+    expect ask(bo, 1, 0, 10, "0.2", "pollen").status() == 201
   })
 }
 

@@ -1,6 +1,8 @@
 // Asking for a sample, and following the request.
 import ../main { with_server }
-import ./helpers/calls { add_core, add_curator, add_researcher, admin, ask, record_core }
+import ./helpers/calls {
+  add_core, add_curator, add_one_of_each, add_researcher, admin, ask, record_core,
+}
 
 with main
 
@@ -32,6 +34,19 @@ test "a request has to be inside its core, and for some of the half that may be 
 
     for fraction in ["0.0001", "0.5"] {
       expect ask(ann, core, 1000, 2000, fraction).status() == 201
+    }
+  })
+}
+
+test "a fraction may be sent as text, but a request has no null, NUL or status" {
+  with_server(() => {
+    ann = add_one_of_each()
+    opening = `{"core_id":1,"interval":{"top_mm":0,"bottom_mm":10},"fraction":`
+    as_text = ann.post("/requests", opening + `"0.25"}`)
+    expect as_text.status() == 201 and as_text.json_at("fraction") == "0.2500"
+
+    for field in [`"purpose":null`, `"purpose":"a\u0000b"`, `"status":"approved"`] {
+      expect ann.post("/requests", "{opening}0.25,{field}\}").status() == 400
     }
   })
 }

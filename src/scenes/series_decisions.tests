@@ -1,14 +1,14 @@
 // Checking and deciding a series.
 import tasks
-import server/scenarios { anonymous, wait }
+import server/scenarios { Reply, anonymous, wait }
 import server/test_db
 import ../main { with_server }
 import ./helpers/calls {
-  add_core, add_curator, add_researcher, admin, approve, approve_series, ask, ask_series, decline,
-  decline_series, fit_of, only, sample, with_key,
+  add_core, add_curator, add_one_of_each, add_researcher, admin, approve, approve_series, ask,
+  ask_series, decline, decline_series, fit_of, only, sample, with_key,
 }
 import ./helpers/inputs { Millis, end_to_end, pollen, three_metres }
-import ./helpers/replies { counts_in, ids_in, interval_at, is_over_limit, is_refused }
+import ./helpers/replies { counts_in, has_error, ids_in, interval_at, is_over_limit, is_refused }
 import ./helpers/rows { block_writes, cut_count, everything_saved }
 
 with main
@@ -114,6 +114,27 @@ test "an id from elsewhere is refused before a decided sample, and that before t
     expect approve_series(admin(), 1, only([1, 2, 4])).status() == 400
     expect is_refused(approve_series(admin(), 1, only([1, 2])), 409, "already_decided")
     expect is_over_limit(approve_series(admin(), 1, only([1])), [(0, 10)])
+  })
+}
+
+fn is_already_decided(reply: Reply, message: Str) -> Bool {
+  is_refused(reply, 409, "already_decided") and reply.text_at("error") == message
+}
+
+test "a decision that's refused says which request is in the way, and why" {
+  with_server(() => {
+    _ = add_one_of_each()
+    cy = add_curator("Cy")
+    expect approve(cy, 1).status() == 200 and decline(cy, 2).status() == 200
+
+    expect is_already_decided(decline(cy, 1), "the request was already approved")
+    expect is_already_decided(approve(cy, 2), "the request was already declined")
+    stranger = approve_series(cy, 1, only([1]))
+    expect has_error(stranger, 400, "request 1 isn't one of this series' samples")
+    expect is_already_decided(approve_series(cy, 1, only([2, 3])), "request 2 was already declined")
+
+    expect approve_series(cy, 1).status() == 200
+    expect is_already_decided(approve_series(cy, 1), "none of the series' samples is pending")
   })
 }
 

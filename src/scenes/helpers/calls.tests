@@ -2,7 +2,7 @@
 import json
 import server/scenarios { Reply, TestClient, as_user }
 import ../../main { admin_token }
-import ./inputs { Sample }
+import ./inputs { Sample, pollen }
 import ./replies { intervals_at, ints_at }
 
 pub fn with_token(name: Str, token: Str) -> TestClient {
@@ -107,4 +107,12 @@ pub fn decline_series(client: TestClient, id: Int, body: Str = "") -> Reply {
 pub fn fit_of(id: Int) -> (List<Int>, List<Int>, List<(Int, Int)>) {
   fit = admin().get("/series/{id}/fit")
   (ints_at(fit, "fits"), ints_at(fit, "blocked"), intervals_at(fit, "stretches"))
+}
+
+// Adds core 1, request 1, and series 1 with the samples 2 and 3. All three are pending, and fit.
+// Returns their researcher, Ann.
+pub fn add_one_of_each() -> TestClient {
+  ann = add_researcher("Ann")
+  _ = (ask(ann, add_core(), 0, 10, "0.1"), ask_series(ann, 1, pollen[..2]))
+  ann
 }

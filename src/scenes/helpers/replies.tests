@@ -31,6 +31,10 @@ pub fn is_refused(reply: Reply, status: Int, code: Str) -> Bool {
   reply.status() == status and reply.text_at("code") == code
 }
 
+pub fn has_error(reply: Reply, status: Int, message: Str) -> Bool {
+  reply.status() == status and reply.text_at("error") == message
+}
+
 pub fn is_name_taken(reply: Reply) -> Bool {
   reply.status() == 409 and reply.text_at("code") == "name_taken"
 }
