@@ -1,5 +1,6 @@
 // Who is calling, and which rows they may reach. A statement takes each table from one of these
-// functions, so a handler can't forget whose rows it's dealing with.
+// functions, so a handler can't forget whose rows it's dealing with. Letting in a caller who writes
+// also holds their token, and applies the rule in query.stet.
 
 import error
 import json { Json }
@@ -13,7 +14,7 @@ import server/row_ids { Id }
 import server/tables
 import server/verbs
 import ./measures { Interval }
-import ./query { KnownQuery }
+import ./query
 
 // ## Callers
 // A handler's first parameter says who may call it.
@@ -32,10 +33,9 @@ pub check Researcher { pub id: Int, owner: auth.Owner }
 
 pub Researcher is verbs.Caller<Login> {
   checks = ["researcher", "token held"]
-  fn admit(take by: SignedIn<Login>, given: Given, edit tx: Tx) -> Researcher {
+  fn admit(take by: SignedIn<Login>, sent: query.OfWrite, edit tx: Tx) -> Researcher {
     if by.role != Int(Role.researcher) { fail error.forbidden("only researchers request samples") }
-    hold_token(edit tx, by.id)
-    check_query(edit tx, given)
+    admit_write(edit tx, by.id, sent)
     Researcher { id: by.id.account_id, owner: by.owner() }
   }
 }
@@ -48,44 +48,41 @@ pub check ActingCurator { pub curator: Curator }
 
 pub ActingCurator is verbs.Caller<Login> {
   checks = ["token held"]
-  fn admit(take by: Curator, given: Given, edit tx: Tx) -> ActingCurator {
-    hold_token(edit tx, by.id)
-    check_query(edit tx, given)
+  fn admit(take by: Curator, sent: query.OfWrite, edit tx: Tx) -> ActingCurator {
+    admit_write(edit tx, by.id, sent)
     ActingCurator { curator: by }
   }
 }
 
 pub fn account_id(acting: ActingCurator) -> Int { acting.curator.id.account_id }
 
-pub data Given { query: http.Later<KnownQuery> }
-
-// A write's query is checked as its caller is let in, since a call that reuses an idempotency key
-// is answered before its handler's inputs are read.
-fn check_query(edit tx: Tx, given: Given) {
-  _ = given.query.read() catch e {
-    // A 413 has to come first, so this lets the read-only admission pass (see hold_token).
-    is_read_only = tx.one<Bool>("select current_setting('transaction_read_only')::boolean")
-    if is_read_only != true { fail e }
-  }
-}
-
+// Each caller that may write is let in by this. It holds their token, and then refuses a stray
+// query.
+//
 // A write may wait a long time after it's signed in. So this checks its token again, and keeps that
 // from being replaced until the write has ended. That takes two locks. The advisory one, on the
 // account's id, has a fair queue. The row's notices a replacement that's newer than the
 // transaction.
-fn hold_token(edit tx: Tx, login: Login) {
-  hash = login.token_hash else return
+fn admit_write(edit tx: Tx, login: Login, sent: query.OfWrite) {
+  refusal = sent.refusal()
+  if login.token_hash is none and refusal is none { return }  // There's nothing to hold or refuse.
+
   is_read_only = tx.one<Bool>("""
     select current_setting('transaction_read_only')::boolean
     from pg_advisory_xact_lock_shared({login.account_id})
     """)
 
   // Before it refuses a body as too large, the library admits its sender in a read-only
-  // transaction. That can't lock a row, and needn't, since it can't save anything.
+  // transaction. That can't lock a row, and needn't, since it can't save anything. Nor may it
+  // refuse the query, since the 413 has to come first.
   if is_read_only == true { return }
 
-  held = tx.one<Int>("select id from {Accounts.rows()} where token_hash = {hash} for share")
-  if held is none { fail error.new(401, "the token has been replaced") }
+  if login.token_hash is some(hash) {
+    held = tx.one<Int>("select id from {Accounts.rows()} where token_hash = {hash} for share")
+    if held is none { fail error.new(401, "the token has been replaced") }
+  }
+
+  if refusal is some(e) { fail e }
 }
 
 // Waits for the writes that hold an account's token, and keeps later ones waiting until the commit.
@@ -98,8 +95,8 @@ pub check Admin {}
 pub Admin is verbs.Caller<Login> {
   checks = ["admin"]
   role = Int(Role.admin)
-  fn admit(take _by: SignedIn<Login>, given: Given, edit tx: Tx) -> Admin {
-    check_query(edit tx, given)
+  fn admit(take _by: SignedIn<Login>, sent: query.OfWrite, edit tx: Tx) -> Admin {
+    admit_write(edit tx, admin_login, sent)
     Admin {}
   }
 }

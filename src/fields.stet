@@ -4,6 +4,7 @@ import json { Json }
 import unicode
 import server/http
 import server/owned
+import ./query
 
 pub type Name = Text
   where it.char_count() <= 200 and not unicode.trim(it).is_empty(),
@@ -22,7 +23,7 @@ data EmptyObject is Json {}
 
 // Only accepts no body, or an empty JSON object.
 pub fn refuse_any(call: http.Request, body: http.Body) -> NoStrayFields {
-  refuse_query(call)
+  query.refuse_any(call)
   if not body.bytes.is_empty() {
     _ = json.decode_strict<EmptyObject>(body.bytes) catch _ {
       fail error.bad_request("this takes no body, or an empty JSON object")
@@ -40,7 +41,7 @@ Choice is Json { null_is_none = false }
 
 // Also accepts an object whose one field is `only`, and returns the ids that it lists.
 pub fn read_choice(call: http.Request, body: http.Body) -> (List<Int>?, NoStrayFields) {
-  refuse_query(call)
+  query.refuse_any(call)
   if body.bytes.is_empty() { return (none, NoStrayFields {}) }
 
   choice = json.decode_strict<Choice>(body.bytes) catch _ {
@@ -50,12 +51,4 @@ pub fn read_choice(call: http.Request, body: http.Body) -> (List<Int>?, NoStrayF
   }
 
   (choice.only, NoStrayFields {})
-}
-
-// A decision can't be undone, so it doesn't even take a query that has no field, such as `?&`.
-fn refuse_query(call: http.Request) {
-  (_, query) = call.target().cut('?')
-  if query is some(text) and not text.is_empty() {
-    fail error.bad_request("this takes no query fields")
-  }
 }
