@@ -5,7 +5,7 @@ import server/http
 import server/verbs { Verbs }
 import ./access { ActingCurator, Login }
 import ./cuts
-import ./fields { NoStrayFields }
+import ./decision_input { NoStrayFields }
 import ./limit { Cut }
 import ./measures { Interval }
 import ./refusals
@@ -41,7 +41,7 @@ fn approve(
 
   // A pending request is only refused if a field was sent, or by approve_all and with its failure.
   claim if fails {
-    fields.refuse_any failed _ or find_pending failed _ or approve_all failed _
+    decision_input.refuse_any failed _ or find_pending failed _ or approve_all failed _
   }
 
   claim every refusals.over_limit(_, _) returned refusal {
@@ -51,7 +51,7 @@ fn approve(
       and decide never called
   }
 
-  checked = fields.refuse_any(call, body)
+  checked = decision_input.refuse_any(call, body)
   approve_all(acting, edit tx, [find_pending(acting, edit tx, id)], checked)[0]
 }
 
@@ -68,7 +68,7 @@ fn decline(
       and any find_pending(_, _, sought) returned asked { sought == id and decided == [asked] }
   }
 
-  checked = fields.refuse_any(call, body)
+  checked = decision_input.refuse_any(call, body)
   decide(acting, edit tx, [find_pending(acting, edit tx, id)], :declined, checked)[0]
 }
 
@@ -103,7 +103,7 @@ fn approve_series(
 ) -> Series {
   // Success means that the samples that were chosen from this series were approved together.
   claim before approve_all(_, _, approved, _) {
-    approve_all never called and any fields.read_choice(_, _) returned choice {
+    approve_all never called and any decision_input.read_choice(_, _) returned choice {
       any find_chosen(_, _, sought, only) returned chosen {
         sought == id and only == choice.0 and approved == chosen
       }
@@ -115,7 +115,7 @@ fn approve_series(
   // They're only refused for the call's fields, by find_chosen, or by approve_all and with its
   // failure, short of the reply not being read.
   claim if fails {
-    fields.read_choice failed _
+    decision_input.read_choice failed _
       or find_chosen failed _
       or approve_all failed _
       or series.find failed _
@@ -128,7 +128,7 @@ fn approve_series(
       and decide never called
   }
 
-  (only, checked) = fields.read_choice(call, body)
+  (only, checked) = decision_input.read_choice(call, body)
   _ = approve_all(acting, edit tx, find_chosen(acting, edit tx, id, only), checked)
   series.find(acting.curator, edit tx, id)
 }
@@ -142,7 +142,7 @@ fn decline_series(
 ) -> Series {
   claim cuts.record never called
   claim before decide(_, _, decided, status, _) {
-    status == :declined and any fields.read_choice(_, _) returned choice {
+    status == :declined and any decision_input.read_choice(_, _) returned choice {
       any find_chosen(_, _, sought, only) returned chosen {
         sought == id and only == choice.0 and decided == chosen
       }
@@ -151,7 +151,7 @@ fn decline_series(
 
   claim if succeeds { decide returned _ }
 
-  (only, checked) = fields.read_choice(call, body)
+  (only, checked) = decision_input.read_choice(call, body)
   _ = decide(acting, edit tx, find_chosen(acting, edit tx, id, only), :declined, checked)
   series.find(acting.curator, edit tx, id)
 }

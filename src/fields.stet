@@ -1,10 +1,6 @@
 // Kinds of field that several routes read.
-import error
-import json { Json }
 import unicode
-import server/http
 import server/owned
-import ./query
 
 pub type Name = Text
   where it.char_count() <= 200 and not unicode.trim(it).is_empty(),
@@ -15,40 +11,3 @@ pub type Paging = owned.Wanted<100>
 
 // Someone's own words, such as what a sample is for.
 pub type Remark = Text where it.char_count() <= 2_000, "must have at most 2,000 characters"
-
-// Shows that a call came with no query, and with nothing in its body that would be ignored.
-pub check NoStrayFields {}
-
-data EmptyObject is Json {}
-
-// Only accepts no body, or an empty JSON object.
-pub fn refuse_any(call: http.Request, body: http.Body) -> NoStrayFields {
-  query.refuse_any(call)
-  if not body.bytes.is_empty() {
-    _ = json.decode_strict<EmptyObject>(body.bytes) catch _ {
-      fail error.bad_request("this takes no body, or an empty JSON object")
-    }
-  }
-
-  NoStrayFields {}
-}
-
-type DifferentIds = List<Int> where not it.is_empty() and Set.of(it).size == it.size
-
-// A null is refused, since taking it for a missing field would decide every sample.
-data Choice { only: DifferentIds? = none }
-Choice is Json { null_is_none = false }
-
-// Also accepts an object whose one field is `only`, and returns the ids that it lists.
-pub fn read_choice(call: http.Request, body: http.Body) -> (List<Int>?, NoStrayFields) {
-  query.refuse_any(call)
-  if body.bytes.is_empty() { return (none, NoStrayFields {}) }
-
-  choice = json.decode_strict<Choice>(body.bytes) catch _ {
-    fail error.bad_request(
-      "this takes no body, an empty JSON object, or `only` with one or more different request ids"
-    )
-  }
-
-  (choice.only, NoStrayFields {})
-}
