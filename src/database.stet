@@ -50,12 +50,6 @@ import server/db
 import ./access
 import ./migrations
 
-// Has each later join or `exists` in this transaction read its tables once. Otherwise Postgres may
-// read one again for each row of the other, if they were small when it last looked.
-pub fn join_in_one_pass(edit tx: db.Tx) {
-  _ = tx.one<Text>("select set_config('enable_nestloop', 'off', true)")
-}
-
 pub type Migrations {}
 
 // At startup the server runs any of these steps that it hasn't run before. To change the database,

@@ -9,8 +9,9 @@ import ./decision_input { NoStrayFields }
 import ./limit { Cut }
 import ./measures { Interval }
 import ./refusals
-import ./requests { Request, Status }
+import ./requests { Request }
 import ./series { Series }
+import ./statuses { Status }
 
 pub fn add_routes(edit router: http.Router<Login>) {
   router.with(cuts.whole_core_options, group => {

@@ -13,16 +13,13 @@ import ./fields { Paging, Remark }
 import ./limit { Cut }
 import ./measures { Fraction, Interval }
 import ./query { KnownQuery }
+import ./statuses { Status }
 
 pub fn add_routes(edit router: http.Router<Login>) {
   router.change("POST /requests", add_request)
   router.read("GET /requests", list_requests)
   router.query("GET /requests/:id", show_request)
 }
-
-pub type Status = pending | approved | declined
-pub Status is Json
-pub Status is Row
 
 pub data Request is Json, Row {
   id: Id<Requests>,

@@ -9,14 +9,14 @@ import server/row
 import server/row_ids { Id }
 import server/verbs { Verbs }
 import ./access { Curator, Login, Requests, Researcher, SeriesTable }
-import ./cores { Counts, no_requests }
-import ./database
+import ./cores
 import ./fields { Paging, Remark }
 import ./limit { Cut }
 import ./measures { Fraction, Interval }
 import ./query { KnownQuery }
 import ./refusals
-import ./requests { Request, Status }
+import ./requests { Request }
+import ./statuses { Counted, Counts, Status, no_requests }
 
 pub fn add_routes(edit router: http.Router<Login>) {
   router.change("POST /series", add_series)
@@ -32,8 +32,18 @@ pub data Heading is Json, Row {
   requested_at: Moment,
 }
 
+pub Heading is statuses.HasRequests {
+  fn key(self) -> Int {
+    claim result == @id.value
+
+    @id.value
+  }
+
+  fn column() -> sql.Fragment<statuses.Column> { "series_id" }
+}
+
 // The counts are of its samples.
-pub data Series is Json { heading: Flat<Heading>, counts: Flat<Counts> }
+pub type Series = Counted<Heading>
 
 data NewSample is Json { interval: Interval, fraction: Fraction }
 type NewSamples = List<NewSample> where 1 <= it.size <= 500, "must have 1 to 500 samples"
@@ -85,50 +95,11 @@ fn add_series(researcher: Researcher, edit tx: Tx, new: NewSeries) -> Created<Se
   )
 
   counts = Counts { ..no_requests, pending: new.samples.size }
-  Created(Series { heading: Flat(added), counts: Flat(counts) })
-}
-
-data Tally is Row { series_id: Int, counts: Counts }
-
-// One pass counts for all of the series. With a subquery for each, Postgres may read the whole
-// table once a series, if there were few when it last looked.
-fn with_counts(edit tx: Tx, shown: [Heading], asked: sql.Rows<Requests>) -> List<Series> {
-  // Each series is kept, in its place, with its own row's counts, or with zeros if it has no row.
-  claim if succeeds {
-    any Tx.all<Tally>(_, _) returned found {
-      result.size == shown.size and every i in 0..shown.size {
-        result[i].heading.value == shown[i]
-          and if found.any(tally => tally.series_id == shown[i].id.value) {
-            found.any(
-              tally => tally.series_id == shown[i].id.value
-                and tally.counts == result[i].counts.value
-            )
-          } else {
-            result[i].counts.value == Counts { pending: 0, approved: 0, declined: 0 }
-          }
-      }
-    }
-  }
-
-  ids = shown.map(heading => heading.id.value)
-  tallies = tx.all<Tally>("""
-    select series_id,
-      count(*) filter (where status = 'pending') as pending,
-      count(*) filter (where status = 'approved') as approved,
-      count(*) filter (where status = 'declined') as declined
-    from {asked} where series_id = any({ids}) group by series_id
-    """)
-
-  by_series = Map.of(tallies, tally => (tally.series_id, tally.counts))
-  shown.map(heading => Series {
-    heading: Flat(heading),
-    counts: Flat(by_series.get(heading.id.value) else no_requests),
-  })
+  Created(Series { item: Flat(added), counts: Flat(counts) })
 }
 
 data Filter is http.Query { core_id: Int? = none, status: Status? = none }
 
-// The page and its counts are read from one snapshot, so they agree.
 fn list_series(
   user: MaybeStaff<Login>,
   edit tx: Tx,
@@ -136,29 +107,29 @@ fn list_series(
   filter: Filter,
   paging: Paging,
 ) -> Page<Series> {
-  asked = access.visible_requests(user)
   var rows = access.visible_series(user)
   if filter.core_id is some(core_id) { rows = rows.where("core_id = {core_id}") }
-  if filter.status is some(status) {
-    database.join_in_one_pass(edit tx)
-    rows =
-      rows.where("exists (select 1 from {asked} where series_id = series.id and status = {status})")
-  }
-
-  page = tx.page<Heading>(rows, "id", paging.page())
-  Page { items: with_counts(edit tx, page.items, asked), next: page.next }
+  statuses.page(edit tx, rows, filter.status, paging, access.visible_requests(user))
 }
 
 // Another researcher's series gets 404, as if it didn't exist.
 fn show_series(user: MaybeStaff<Login>, edit tx: Tx, _: KnownQuery, id: Int) -> Series {
-  heading = error.found(tx.find<Heading>(access.visible_series(user), id))
-  with_counts(edit tx, [heading], access.visible_requests(user))[0]
+  find_among(edit tx, id, access.visible_series(user), access.visible_requests(user))
 }
 
-// Fails with 404 if there's no such series.
 pub fn find(curator: Curator, edit tx: Tx, id: Int) -> Series {
-  heading = error.found(tx.find<Heading>(access.all_series(curator), id))
-  with_counts(edit tx, [heading], access.all_requests(curator))[0]
+  find_among(edit tx, id, access.all_series(curator), access.all_requests(curator))
+}
+
+// Fails with 404 if `rows` has no such series.
+fn find_among(
+  edit tx: Tx,
+  id: Int,
+  rows: sql.Rows<SeriesTable>,
+  asked: sql.Rows<Requests>,
+) -> Series {
+  heading = error.found(tx.find<Heading>(rows, id))
+  statuses.with_counts(edit tx, [heading], asked)[0]
 }
 
 // Returns a series' samples in order of id. It has at least one, so this fails with 404 if there
