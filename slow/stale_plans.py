@@ -10,10 +10,9 @@ DESK is the project's folder.
 """
 from collections import namedtuple
 
-from desk import ADMIN, keep_statistics, psql, serve
+from desk import ADMIN, STATUSES, keep_statistics, load_requests, psql, serve, triggers_off
 
 CORES, REQUESTS, ANN, BO = 1_000, 100_000, 2, 3
-STATUSES = ["pending", "approved", "declined"]
 LISTS = [
     (route, core, status)
     for route in ["series", "cores", "requests"]
@@ -26,15 +25,11 @@ Series = namedtuple("Series", "id who core size status")
 
 def add(added):
     rows = ", ".join(str(tuple(one)) for one in added)
-    psql(f"""
-        create temporary table wish (id, who, core, size, status) as values {rows};
-        insert into series select id, who, core, repeat('x', 1500) from wish;
-        insert into sample_request (
-          series_id, researcher_id, core_id, top_mm, bottom_mm, fraction, purpose, status,
-          decided_by, decided_at)
-        select id, who, core, 0, 10, 0.0001, repeat('x', 1500), status,
-          case when status <> 'pending' then 1 end, case when status <> 'pending' then now() end
-        from wish, generate_series(1, size) order by id
+    sent = f"(values {rows}) sent (id, who, core, size, status)"
+    psql(f"insert into series select id, who, core, repeat('x', 1500) from {sent}")
+    load_requests(f"""
+        select who, core, id, 0, 10, 0.0001, repeat('x', 1500), status
+        from {sent}, generate_series(1, size) order by id
     """)
 
 
@@ -68,16 +63,13 @@ def check_lists(server, token, seen):
             assert len(items) == min(100, sum(one.size for one in kept))
 
 
-with serve() as server:
+# The triggers stay off throughout, so that the connections keep their plans.
+with serve() as server, triggers_off():
     keep_statistics()
     ann = server.add_person("Ann", "researcher")
     server.add_person("Bo", "researcher")
     for i in range(CORES):
         server.add_core(f"core {i}", 9000)
-
-    # Checking each row as it's loaded would take too long, and no list here reads the cuts.
-    for table in ["cut", "sample_request", "series"]:
-        psql(f"alter table {table} disable trigger user")
 
     for first, later in [
         (Series(1, ANN, 1, 100, "pending"), many(500, "pending")),

@@ -1,40 +1,21 @@
 #!/usr/bin/env python3
 """A page of 100 cores takes under 2 s with 100,000 requests among them, however they're spread."""
-import os
-import subprocess
-import time
 from collections import Counter
 
-from desk import ADMIN, serve
+from desk import ADMIN, STATUSES, load_requests, psql, serve, triggers_off
 
 CORES, REQUESTS, ANN, BO = 100, 100_000, 2, 3
-STATUSES = ["pending", "approved", "declined"]
-
-
-def psql(statements, rows=""):
-    command = ["psql", os.environ["DATABASE_URL"], "-qc", statements]
-    subprocess.run(command, input=rows, text=True, check=True)
 
 
 # Each purpose is about as long as Postgres keeps in its row, which makes the table slowest to read.
 def load(requests):
-    statements = """
-        alter table sample_request disable trigger user;
-        alter table cut disable trigger user;
-        truncate cut, sample_request;
-        create temporary table wish (who bigint, core bigint, status text);
-        copy wish from stdin;
-        insert into sample_request (
-          researcher_id, core_id, top_mm, bottom_mm, fraction, purpose, status, decided_by, decided_at)
-        select who, core, 0, 10, 0.0001, repeat('x', 1800), status,
-          case when status <> 'pending' then 1 end, case when status <> 'pending' then now() end
-        from wish;
-        insert into cut select id, researcher_id, core_id, top_mm, bottom_mm, fraction
-        from sample_request where status = 'approved';
-        alter table sample_request enable trigger user;
-        alter table cut enable trigger user
-    """
-    psql(statements, "".join(f"{who}\t{core}\t{status}\n" for who, core, status in requests))
+    rows = ", ".join(map(str, requests))
+    with triggers_off():
+        psql("truncate cut, sample_request")
+        load_requests(f"""
+            select who, core, null, 0, 10, 0.0001, repeat('x', 1800), status
+            from (values {rows}) sent (who, core, status)
+        """)
 
 
 # Most are Ann's, and declined. The few that are approved or pending come last.
@@ -48,12 +29,7 @@ def check_pages(server, token, cores, seen):
     tally = Counter((core, status) for _, core, status in seen)
     for wanted in [None, *STATUSES]:
         path = f"/cores?status={wanted}" if wanted else "/cores"
-        start = time.monotonic()
-        page = server.expect(200, token, "GET", path)
-        seconds = time.monotonic() - start
-        print(f"{seconds:.2f} s: GET {path}")
-        assert seconds < 2, (path, seconds)
-
+        page = server.quick(200, token, "GET", path)
         kept = [core for core in cores if wanted is None or tally[core, wanted] > 0]
         assert [item["id"] for item in page["items"]] == kept and "next" not in page
         for item in page["items"]:

@@ -1,6 +1,7 @@
-"""What the scripts share: starting the built program, and calling it."""
+"""What the scripts share: starting the built program, calling it, and going around it in SQL."""
 import contextlib
 import json
+import math
 import os
 import secrets
 import subprocess
@@ -9,6 +10,7 @@ import urllib.error
 import urllib.request
 
 ADMIN = secrets.token_hex(16)
+STATUSES = ["pending", "approved", "declined"]
 
 
 class Server:
@@ -33,14 +35,20 @@ class Server:
         assert got == status, (method, path, got, reply)
         return reply
 
-    def quick_page(self, token, path):
-        """Returns the items in a page of a list, which has to take under two seconds."""
+    def timed(self, status, token, method, path, body=None, limit=math.inf):
+        """Like `expect`, but prints how many seconds the call took, which has to be under `limit`."""
         start = time.monotonic()
-        page = self.expect(200, token, "GET", path)
+        reply = self.expect(status, token, method, path, body)
         seconds = time.monotonic() - start
-        print(f"{seconds:.2f} s: GET {path}")
-        assert seconds < 2, (path, seconds)
-        return page["items"]
+        print(f"{seconds:.2f} s: {method} {path}")
+        assert seconds < limit, (method, path, seconds)
+        return reply
+
+    def quick(self, status, token, method, path, body=None):
+        return self.timed(status, token, method, path, body, limit=2)
+
+    def quick_page(self, token, path):
+        return self.quick(200, token, "GET", path)["items"]
 
     def add_person(self, name, role):
         account = self.expect(201, ADMIN, "POST", "/accounts", {"name": name, "role": role})
@@ -65,7 +73,40 @@ def interval(top, bottom):
 
 
 def psql(statements):
-    subprocess.run(["psql", os.environ["DATABASE_URL"], "-qc", statements], check=True)
+    """Returns what the statements print, or raises CalledProcessError if one is refused."""
+    command = ["psql", os.environ["DATABASE_URL"], "-qAt", "-v", "ON_ERROR_STOP=1"]
+    return subprocess.check_output(command, input=statements, text=True)
+
+
+@contextlib.contextmanager
+def triggers_off():
+    """Lets rows be loaded without checking each, which would take too long, or be emptied.
+
+    Turning them off or on makes each connection forget its plans for those tables.
+    """
+    tables = ["series", "sample_request", "cut"]
+    psql("".join(f"alter table {table} disable trigger user;" for table in tables))
+    yield
+    psql("".join(f"alter table {table} enable trigger user;" for table in tables))
+
+
+def load_requests(wishes):
+    """Adds a request for each row of the query `wishes`, and a cut for each that's approved.
+
+    Its columns are those of `wish` below. The triggers have to be off.
+    """
+    psql(f"""
+        with added as (
+          insert into sample_request (
+            researcher_id, core_id, series_id, top_mm, bottom_mm, fraction, purpose, status,
+            decided_by, decided_at)
+          select who, core, series::bigint, top, bottom, fraction, purpose, status,
+            case when status <> 'pending' then 1 end, case when status <> 'pending' then now() end
+          from ({wishes}) wish (who, core, series, top, bottom, fraction, purpose, status)
+          returning *)
+        insert into cut select id, researcher_id, core_id, top_mm, bottom_mm, fraction
+        from added where status = 'approved'
+    """)
 
 
 def keep_statistics():

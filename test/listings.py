@@ -1,11 +1,9 @@
 #!/usr/bin/env python3
 """A curator lists a core's requests again and again, while series are sent to two copies at once."""
-import os
-import subprocess
 from collections import Counter
 from concurrent.futures import ThreadPoolExecutor
 
-from desk import ADMIN, serve
+from desk import ADMIN, psql, serve
 
 RESEARCHERS, SAMPLES, ROUNDS = 12, 500, 4
 TOPS = [10 * i for i in reversed(range(SAMPLES))]
@@ -26,8 +24,7 @@ def list_to_the_end(server, core):
 
 
 def take_ids(count):
-    command = ["psql", os.environ["DATABASE_URL"], "-Atc", f"select take_request_ids({count})"]
-    return int(subprocess.check_output(command))
+    return int(psql(f"select take_request_ids({count})"))
 
 
 with serve(0) as first, serve(1) as second, ThreadPoolExecutor(RESEARCHERS) as pool:

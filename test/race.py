@@ -1,11 +1,10 @@
 #!/usr/bin/env python3
 """Curators on two copies of the server approve rival requests, and rival series, at once."""
-import os
 import random
 import subprocess
 from concurrent.futures import ThreadPoolExecutor
 
-from desk import interval, serve
+from desk import interval, psql, serve
 
 LENGTH, CORES, REQUESTS = 100, 5, 60
 
@@ -92,8 +91,11 @@ with serve(0) as first, serve(1) as second, ThreadPoolExecutor(16) as pool:
             select pg_sleep(0.5);
             commit
         """
-        command = ["psql", os.environ["DATABASE_URL"], "-qc", statement]
-        return subprocess.run(command, capture_output=True).returncode == 0
+        try:
+            psql(statement)
+            return True
+        except subprocess.CalledProcessError:
+            return False
 
     for level in ["read committed", "repeatable read"]:
         core = first.add_core(level, LENGTH)
