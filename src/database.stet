@@ -45,7 +45,8 @@
 // - The cuts take at most half at every depth of a new span (half_stays_archived_in_span). This is
 //   a second check of the limit, which doesn't depend on limit.stet or on the isolation level.
 //
-// The server library has tables of its own, whose names begin with st_.
+// The other tables are the server library's: acted_once, for idempotency keys, st_step and
+// st_rule_turns.
 import server/db
 import ./access
 import ./migrations
@@ -53,7 +54,7 @@ import ./migrations
 pub type Migrations {}
 
 // At startup the server runs any of these steps that it hasn't run before. To change the database,
-// add a group at the end, and bring the account above up to date.
+// add a group at the end, and bring the description above up to date.
 pub Migrations is db.Schema {
   plain = access.functions
   steps = migrations.first_tables

@@ -1,6 +1,6 @@
 // The drill core sampling desk: researchers request samples, and curators approve the cuts. Any
-// number of copies can share the database. database.stet has the tables, and access.stet says who
-// may do what. NOTES.md lists the rules that must always hold.
+// number of copies can share the database. database.stet describes the tables, and access.stet says
+// who may do what. NOTES.md lists the rules that must always hold, and scenes/ tests the routes.
 
 import cores as cpu_cores
 import keys
